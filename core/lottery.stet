@@ -1,0 +1,77 @@
+// What every sampler is built on. Each item has a ticket, which is a random number, and the items
+// with the lowest tickets are the sample. This module keeps those, and tickets.stet draws them.
+
+pub type Ticket = F64 where it.is_finite()
+
+type Entry<T: Owned> { ticket: Ticket, item: T }
+
+// The heap's root has the highest ticket, so it's the next entry to be dropped.
+pub type Lottery<T: Owned> { pub readonly capacity: Size, entries: Heap<Entry<T>> }
+  claim @entries.size <= @capacity
+  claim is_heap(@entries.items(), is_higher)
+
+fn is_higher<T: Owned>(a: Entry<T>, b: Entry<T>) -> Bool { a.ticket > b.ticket }
+
+pub fn Lottery.new(capacity: Size) -> Lottery<T> { Lottery { capacity, entries: Heap() } }
+
+pub fn Lottery.size(self) -> Size { @entries.size }
+
+// Returns the number that a ticket has to be under to get in. That's infinity while there's room,
+// and minus infinity if the capacity is 0.
+pub fn Lottery.cutoff(self) -> F64 {
+  claim if @size() < @capacity {
+    result == F64.infinity()
+  } else {
+    every entry in @entries.items() { entry.ticket <= result }
+  }
+
+  if @entries.size < @capacity { return F64.infinity() }
+  proof heap_root_is_minimum(@entries.items(), is_higher)
+  highest = @entries.peek() else return -F64.infinity()
+  highest.ticket
+}
+
+// Adds an item. If there's no room, it takes the place of the one with the highest ticket.
+pub fn Lottery.admit(edit self, ticket: Ticket, take item: T) {
+  proved require @capacity > 0
+
+  claim @capacity == old @capacity and @size() == min(old @size() + 1, @capacity)
+  claim @copies_of(old item) >= 1
+
+  claim every x: T {
+    offered = (old self).copies_of(x) + Int(identical(x, old item))
+    if old @size() < @capacity { @copies_of(x) == offered } else { @copies_of(x) <= offered }
+  }
+
+  if @entries.size < @capacity {
+    @entries.push(Entry { ticket, item }, is_higher)
+  } else {
+    _ = @entries.replace_first(Entry { ticket, item }, is_higher)
+  }
+}
+
+// Returns the items, from the lowest ticket to the highest.
+pub fn Lottery.into_items(take self) -> List<T> {
+  claim result.size == (old self).size()
+  claim every x: T {
+    result.count(item => identical(item, x)) == (old self).copies_of(x)
+  }
+
+  var entries = (take @entries).into_list()
+  entries.sort_by(entry => entry.ticket)
+  spec sorted = entries
+
+  var items = List<T>()
+  for at, entry in take entries {
+    invariant identical(items, sorted[..at].map(each => each.item))
+
+    items.push(entry.item)
+  }
+
+  items
+}
+
+// How many of the items are the same as x.
+pub spec fn Lottery.copies_of(self, x: T) -> Int {
+  @entries.items().count(entry => identical(entry.item, x))
+}

@@ -1,0 +1,30 @@
+test "the item with the highest ticket makes way" {
+  var lottery = Lottery<Text>.new(2)
+  lottery.admit(5.0, "five")
+  expect lottery.cutoff() == F64.infinity()
+  lottery.admit(-1.0, "minus one")
+  expect lottery.cutoff() == 5.0
+  lottery.admit(3.0, "three")
+  expect lottery.cutoff() == 3.0
+  expect lottery.into_items() == ["minus one", "three"]
+}
+
+test "no ticket gets in if the capacity is 0" {
+  expect Lottery<Text>.new(0).cutoff() == -F64.infinity()
+}
+
+type SmallCapacity = Int where 0 <= it <= 8
+
+// Each number is both an item and its ticket.
+fn lottery_of(capacity: Size, numbers: [i8]) -> Lottery<i8> {
+  var lottery = Lottery<i8>.new(capacity)
+  for number in numbers {
+    if F64(number) < lottery.cutoff() { lottery.admit(F64(number), number) }
+  }
+
+  lottery
+}
+
+test "it keeps the start of the sorted list" (capacity: SmallCapacity, numbers: List<i8>) {
+  expect lottery_of(capacity, numbers).into_items() == numbers.sorted().first_items(capacity)
+}
