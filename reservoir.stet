@@ -22,3 +22,15 @@ pub trait Source {
 pub random.Rng is Source {
   fn next_bits(edit self) -> u64 { @next() }
 }
+
+// Why a skip was refused. Skipping the next pick would bias the sample toward earlier items.
+pub type BadSkip = negative | past_next_pick
+
+BadSkip is Shown {
+  fn text(self) -> Text {
+    match self {
+      :negative => "can't skip a negative amount"
+      :past_next_pick => "can't skip past the sampler's next pick"
+    }
+  }
+}

@@ -6,15 +6,28 @@ pub type Uniform<T: Owned> {
 
   // How many items the stream has had so far.
   pub readonly seen: Int,
+
+  // The position in the stream of the next item to be picked, counting from 0.
+  next_pick: Int,
 }
   claim @lottery.size() == min(@seen, @lottery.capacity)
+  claim @seen <= @next_pick
+  claim if @seen < @lottery.capacity { @next_pick == @seen }
+  claim if @lottery.capacity == 0 { @next_pick == past_the_end }
+
+// No item has this position, since `seen` couldn't count it.
+const past_the_end = Int.max_value()
 
 // Returns an empty sampler that will keep up to `capacity` items. It allocates only as they arrive.
 pub fn Uniform.new(capacity: Size) -> Uniform<T> {
   claim result.capacity() == capacity and result.seen == 0
   claim every x: T { result.copies_of(x) == 0 }
 
-  Uniform { lottery: Lottery.new(capacity), seen: 0 }
+  Uniform {
+    lottery: Lottery.new(capacity),
+    seen: 0,
+    next_pick: if capacity == 0 { past_the_end } else { 0 },
+  }
 }
 
 pub fn Uniform.capacity(self) -> Size { @lottery.capacity }
@@ -31,7 +44,9 @@ pub fn Uniform.offer(edit self, take item: T, edit source: any Source) -> ignora
   require @seen < Int.max_value()
 
   claim @seen == old @seen + 1 and @capacity() == old @capacity()
-  claim if result { @copies_of(old item) >= 1 } else { identical(@lottery, old @lottery) }
+  claim result == ((old self).items_to_skip() == 0)
+  claim if result { @copies_of(old item) >= 1 } else { @has_skipped(old self, 1) }
+  claim result or identical(source, old source)
 
   claim every x: T {
     offered = (old self).copies_of(x) + Int(identical(x, old item))
@@ -39,10 +54,50 @@ pub fn Uniform.offer(edit self, take item: T, edit source: any Source) -> ignora
   }
 
   @seen += 1
-  ticket = tickets.draw(1.0, source.next_bits())
-  if ticket >= @lottery.cutoff() { return false }
-  @lottery.admit(ticket, item)
+  if @seen <= @next_pick { return false }
+  @lottery.admit(tickets.draw_under(@lottery.cutoff(), 1.0, source.next_bits()), item)
+  @next_pick = draw_next_pick(@lottery, @seen, edit source)
   true
+}
+
+// Offers each of these items in turn, but only looks at and copies the ones that are picked.
+pub fn Uniform.offer_all<T: Owned + Copy>(edit self, items: [T], edit source: any Source) {
+  require items.size <= Int.max_value() - @seen
+
+  claim @seen == old @seen + items.size and @capacity() == old @capacity()
+
+  var at = 0
+  while at < items.size {
+    decreases items.size - at
+
+    skipped = min(@items_to_skip(), items.size - at)
+    @seen += skipped
+    at += skipped
+    if at < items.size {
+      @offer(items[at], edit source)
+      at += 1
+    }
+  }
+}
+
+// Returns how many of the coming items won't be picked. You can `skip` those in place of reading
+// and offering them. The item after them will be picked.
+pub fn Uniform.items_to_skip(self) -> Int {
+  claim result >= 0
+  claim if @size() < @capacity() { result == 0 }
+
+  @next_pick - @seen
+}
+
+// Counts items that went by without being offered, which has just the same effect as offering them.
+// It fails if `count` is negative, or more than `items_to_skip()`.
+pub fn Uniform.skip(edit self, count: Int) fails BadSkip {
+  claim fails == (count < 0 or count > (old self).items_to_skip())
+  claim if succeeds { @has_skipped(old self, count) } else { identical(self, old self) }
+
+  if count < 0 { fail :negative }
+  if count > @items_to_skip() { fail :past_next_pick }
+  @seen += count
 }
 
 // Returns the sample in random order, so its first few items are a uniform sample too. If you go on
@@ -54,6 +109,24 @@ pub fn Uniform.items(take self) -> List<T> {
   }
 
   (take @lottery).into_items()
+}
+
+fn draw_next_pick<T: Owned>(lottery: Lottery<T>, seen: Int, edit source: any Source) -> Int {
+  proved require seen >= 0
+
+  if lottery.size() < lottery.capacity { return seen }
+
+  // Each item weighs 1, so the gap's whole part is a number of items.
+  gap = tickets.draw_log_gap(lottery.cutoff(), source.next_bits()).exp2()
+  count = gap.to_int(0, past_the_end - seen) else return past_the_end
+  seen + count
+}
+
+// Whether `count` items have gone by since `before`, and nothing else has changed.
+pub spec fn Uniform.has_skipped(self, before: Uniform<T>, count: Int) -> Bool {
+  @seen == before.seen + count
+    and @next_pick == before.next_pick
+    and identical(@lottery, before.lottery)
 }
 
 // How many of the sample's items are the same as x.

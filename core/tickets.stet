@@ -7,8 +7,22 @@
 // would overflow for a very small weight.
 import ./lottery { Ticket }
 
-// Returns the ticket of an item with this weight, which has to be positive and finite.
-pub fn draw(weight: F64, bits: u64) -> Ticket { (-fraction(bits).ln()).log2() - weight.log2() }
+// Returns the base-2 logarithm of the weight that goes by before some item's ticket is under the
+// cutoff. That weight is exponentially distributed, so the items in it need no tickets at all.
+pub fn draw_log_gap(cutoff: F64, bits: u64) -> F64 { (-fraction(bits).ln()).log2() - cutoff }
+
+// Returns the ticket of the item that ends a gap, given that it's under the cutoff. The weight has
+// to be positive and finite. The cutoff is infinity if any ticket would do.
+pub fn draw_under(cutoff: F64, weight: F64, bits: u64) -> Ticket {
+  log_weight = weight.log2()
+  hazard = (cutoff + log_weight).exp2()
+
+  // Over so short a time, every moment is equally likely, and the formula below could underflow.
+  if hazard < F64.epsilon() { return cutoff + fraction(bits).log2() }
+
+  chance_under = -(-hazard).expm1()
+  (-(-fraction(bits) * chance_under).log1p()).log2() - log_weight
+}
 
 // Returns the middle of one of 2^52 equal parts of the range from 0 to 1. It's never 0 or 1, for
 // which a ticket would be infinite.

@@ -5,6 +5,19 @@ test "a fraction is never 0 or 1" {
   expect fraction(all_ones) == 1.0 - F64.epsilon() / 2.0
 }
 
-test "a ticket is finite for the most extreme weights and bits" {
-  expect draw(each(5e-324, 1.0, F64.max_value()), each(0, all_ones)).is_finite()
+test "a ticket is finite and under the cutoff, for the most extreme weights and bits" {
+  cutoff = each(-1300.0, -52.0, 0.0, 1100.0, F64.infinity())
+  ticket = draw_under(cutoff, each(5e-324, 1.0, F64.max_value()), each(0, all_ones))
+  expect ticket.is_finite() and ticket <= cutoff
+}
+
+test "the median ticket is the one worked out by hand" {
+  half: u64 = 1 << 63
+  expect draw_under(F64.infinity(), 4.0, half).exp2().is_near(2.0.ln() / 4.0, 1e-14)
+  expect draw_under(0.0, 1.0, half).exp2().is_near(-((1.0 + (-1.0).exp()) / 2.0).ln(), 1e-14)
+
+  // These are on both sides of where the formula changes.
+  for cutoff in [-51.0, -53.0] {
+    expect draw_under(cutoff, 1.0, half).is_near(cutoff - 1.0, 1e-13)
+  }
 }

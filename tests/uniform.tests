@@ -51,3 +51,70 @@ test "items needn't be copyable" {
   for number in 0..9 { sampler.offer(Voucher { number }, edit rng) }
   expect sampler.items().size == 2
 }
+
+// Does the same as sampler_of, but only offers the items that are picked.
+pub fn by_skipping(capacity: Size, start: Int, end: Int, edit source: any Source) -> Uniform<Int> {
+  var sampler = Uniform<Int>.new(capacity)
+  loop {
+    sampler.skip(min(sampler.items_to_skip(), end - start - sampler.seen))
+    if start + sampler.seen == end { return sampler }
+    expect sampler.offer(start + sampler.seen, edit source)
+  }
+}
+
+test "skipping gives the very sample that offering does" (capacity: u8, length: u16, seed: Int) {
+  var offering_rng = random.new(seed), skipping_rng = random.new(seed)
+  offered = sampler_of(capacity, 0, length, edit offering_rng)
+  skipped = by_skipping(capacity, 0, length, edit skipping_rng)
+  expect skipped.items() == offered.items() and skipped.seen == length
+  expect skipped.items_to_skip() == offered.items_to_skip()
+}
+
+test "offer_all gives the very sample that offering does" (batches: List<List<u8>>, seed: Int) {
+  capacity = each(0, 1, 4)
+  var one_by_one = Uniform<u8>.new(capacity), one_by_one_rng = random.new(seed)
+  var batched = Uniform<u8>.new(capacity), batched_rng = random.new(seed)
+  for batch in batches {
+    for item in batch { one_by_one.offer(item, edit one_by_one_rng) }
+    batched.offer_all(batch, edit batched_rng)
+    expect batched.items() == one_by_one.items() and batched.seen == one_by_one.seen
+  }
+}
+
+test "each third of the longest streams is equally likely" {
+  length = each(3_000_000, Int.max_value() - 1)
+  expect odds.fit(odds.of_uniform_draws(3, 1), (edit rng) => {
+    [by_skipping(2, 0, length, edit rng).items()[1] / (length / 3)]
+  })
+}
+
+test "a bad skip is refused, and changes nothing" {
+  var rng = random.new(1)
+  var sampler = sampler_of(2, 0, 100, edit rng)
+  gap = sampler.items_to_skip()
+  expect sampler.skip(each(gap + 1, Int.max_value())) fails :past_next_pick
+  expect sampler.skip(-1) fails :negative
+  expect sampler.seen == 100 and sampler.items_to_skip() == gap
+}
+
+test "nothing can be skipped while there's room" {
+  var rng = random.new(1)
+  var sampler = sampler_of(3, 0, 2, edit rng)
+  expect sampler.items_to_skip() == 0
+  expect sampler.skip(1) fails :past_next_pick
+}
+
+test "with a capacity of 0, everything can be skipped" {
+  var sampler = Uniform<Int>.new(0)
+  sampler.skip(Int.max_value())
+  expect sampler.items() == [] and sampler.seen == Int.max_value()
+}
+
+test "a long stream takes few random numbers" {
+  var rng = random.new(1)
+  var source = Scripted { numbers: List.filled_by(1000, _ => rng.next()) }
+  _ = sampler_of(10, 0, 100_000, edit source)
+
+  // About 10 * (1 + ln(10_000)), or 102, are picked, and each takes two numbers.
+  expect 150 < source.calls < 260
+}
