@@ -12,3 +12,6 @@
 5. What happens in one group never changes another group's sample.
 6. A bad weight, skip or merge is refused, and leaves my sampler as it was.
 7. Memory follows the sample's size, in each group, however long the stream is.
+
+## Other rules
+- A weight of -0 counts as 0.

@@ -6,9 +6,10 @@
 
 pub module
 
-part uniform
+part uniform, weighted
 
 import random
+import ./core/gap { Gap, Weight }
 import ./core/lottery { Lottery }
 import ./core/tickets
 

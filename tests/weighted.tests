@@ -1,0 +1,90 @@
+import random
+import reservoir { BadWeight, Source, Weighted }
+import ./odds
+import ./sources { Script, Scripted }
+
+// Offers an item for each weight, numbered from `start`.
+pub fn sampler_of(
+  capacity: Size,
+  start: Int,
+  weights: [F64],
+  edit source: any Source,
+) -> Weighted<Int> {
+  var sampler = Weighted<Int>.new(capacity)
+  for at, weight in weights { sampler.offer(start + at, weight, edit source) }
+  sampler
+}
+
+const streams: List<List<F64>> = [
+  [1.0, 2.0, 3.0, 4.0, 5.0],
+  [9.0, 0.0, 4.0, 1.0, 0.0, 1.0],
+  [0.5, 0.25, 6.0, 0.25, 1.5],
+  [0.0, 3.0, 1.0],
+]
+
+test "the odds are those of drawing one by one" {
+  weights = streams[each(0..streams.size)]
+  capacity = each(1, 2, 3)
+  expected = odds.of_draws(weights, capacity)
+  expect odds.fit(expected, (edit rng) => sampler_of(capacity, 0, weights, edit rng).items())
+}
+
+test "the odds are the same from the smallest weights to the largest" {
+  weights = [3.0, 1.0, 2.0, 3.0, 1.0, 3.0]
+  exponent = each(-1074, -1022, -502, 498, 1022)
+  scaled = weights.map(weight => weight.ldexp(exponent))
+  expect odds.fit(
+    odds.of_draws(weights, 2),
+    (edit rng) => sampler_of(2, 0, scaled, edit rng).items(),
+  )
+}
+
+test "tiny weights share fairly the room that a huge one leaves" {
+  var weights: List<F64> = [1e-300, 3e-300, 2e-300]
+  huge_at = each(0..=3)
+  weights.insert(huge_at, 1e300)
+
+  var expected = odds.Odds()
+  for item, weight in weights {
+    if item != huge_at { expected[[huge_at, item]] = weight / 6e-300 }
+  }
+
+  expect odds.fit(expected, (edit rng) => sampler_of(2, 0, weights, edit rng).items())
+}
+
+test "any floats and random numbers give a sound sample" (weights: List<F64>, numbers: Script) {
+  capacity = each(0, 1, 3, 1000)
+  var source = Scripted { numbers }, sampler = Weighted<Int>.new(capacity), drawable = Set<Int>()
+  for item, weight in weights {
+    if weight < 0.0 or not weight.is_finite() {
+      expect sampler.offer(item, weight, edit source) fails BadWeight { .. }
+    } else {
+      was_picked = sampler.offer(item, weight, edit source)
+      expect was_picked == sampler.items().has(item)
+      if weight > 0.0 { drawable.add(item) }
+    }
+  }
+
+  items = sampler.items()
+  expect items.size == min(capacity, drawable.size) and sampler.size() == items.size
+  expect Set.of(items).size == items.size and items.all(item => drawable.has(item))
+}
+
+test "a bad weight is refused, and leaves no trace" (seed: Int) {
+  var rng = random.new(seed), undisturbed_rng = random.new(seed), sampler = Weighted<Int>.new(2)
+  bad = each(-1.0, -5e-324, F64.nan(), F64.infinity(), -F64.infinity())
+  for item, weight in streams[0] {
+    expect sampler.offer(99, bad, edit rng) fails BadWeight { .. }
+    sampler.offer(item, weight, edit rng)
+  }
+
+  expect sampler.items() == sampler_of(2, 0, streams[0], edit undisturbed_rng).items()
+}
+
+test "an item that weighs 0 or -0 is never picked" {
+  var rng = random.new(1)
+  expect sampler_of(5, 0, [0.0, -0.0, 5e-324], edit rng).items() == [2]
+}
+
+expect "{BadWeight { weight: -2.5 }}"
+  == "a weight must be finite and not negative, but this one is -2.5"

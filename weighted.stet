@@ -1,0 +1,91 @@
+part of reservoir
+
+// A sample with the odds of drawing items one by one, without replacement, each in proportion to
+// its weight.
+pub type Weighted<T: Owned> { lottery: Lottery<T>, gap: Gap }
+  claim if @lottery.size() < @lottery.capacity { @gap is :closed }
+  claim if @lottery.capacity == 0 { @gap is :endless }
+
+// A weight that was refused, because it's negative, infinite or NaN.
+pub data BadWeight { weight: F64 }
+
+BadWeight is Shown {
+  fn text(self) -> Text {
+    "a weight must be finite and not negative, but this one is {@weight}"
+  }
+}
+
+// Returns an empty sampler that will keep up to `capacity` items. It allocates only as they arrive.
+pub fn Weighted.new(capacity: Size) -> Weighted<T> {
+  claim result.capacity() == capacity and result.size() == 0
+  claim every x: T { result.copies_of(x) == 0 }
+
+  Weighted { lottery: Lottery.new(capacity), gap: if capacity == 0 { :endless } else { :closed } }
+}
+
+pub fn Weighted.capacity(self) -> Size { @lottery.capacity }
+
+// Returns the number of items in the sample.
+pub fn Weighted.size(self) -> Size {
+  claim result <= @capacity()
+
+  @lottery.size()
+}
+
+// Offers the stream's next item, and returns whether it was picked. A later pick may replace it. An
+// item that weighs 0 is never picked, even if there's room.
+pub fn Weighted.offer(
+  edit self,
+  take item: T,
+  weight: F64,
+  edit source: any Source,
+) -> ignorable Bool fails BadWeight {
+  claim fails == (weight < 0.0 or not weight.is_finite())
+  claim if fails { identical(self, old self) and identical(source, old source) }
+  claim @capacity() == old @capacity()
+  claim if succeeds and weight == 0.0 { not result }
+  claim if succeeds and weight > 0.0 and old @size() < @capacity() { result }
+  claim if succeeds and not result {
+    identical(@lottery, old @lottery) and identical(source, old source)
+  }
+
+  claim if succeeds and result {
+    @size() == min(old @size() + 1, @capacity()) and @copies_of(old item) >= 1
+  }
+
+  claim if succeeds and result {
+    every x: T {
+      offered = (old self).copies_of(x) + Int(identical(x, old item))
+      if old @size() < @capacity() { @copies_of(x) == offered } else { @copies_of(x) <= offered }
+    }
+  }
+
+  checked = Weight.of(weight) else fail BadWeight { weight }
+  if checked <= @gap.weight() {
+    @gap.shorten(checked)
+    return false
+  }
+
+  @lottery.admit(tickets.draw_under(@lottery.cutoff(), weight, source.next_bits()), item)
+  @gap = draw_gap(@lottery, edit source)
+  true
+}
+
+// Returns the sample in the order of the draws, so its first few items are a weighted sample too.
+// If you go on using the sampler, the items are copied, and otherwise they're moved.
+pub fn Weighted.items(take self) -> List<T> {
+  claim result.size == (old self).size()
+  claim every x: T {
+    result.count(item => identical(item, x)) == (old self).copies_of(x)
+  }
+
+  (take @lottery).into_items()
+}
+
+fn draw_gap<T: Owned>(lottery: Lottery<T>, edit source: any Source) -> Gap {
+  if lottery.size() < lottery.capacity { return :closed }
+  Gap.from_log2(tickets.draw_log_gap(lottery.cutoff(), source.next_bits()))
+}
+
+// How many of the sample's items are the same as x.
+pub spec fn Weighted.copies_of(self, x: T) -> Int { @lottery.copies_of(x) }
