@@ -43,6 +43,7 @@ pub fn Weighted.offer(
   claim fails == (weight < 0.0 or not weight.is_finite())
   claim if fails { identical(self, old self) and identical(source, old source) }
   claim @capacity() == old @capacity()
+  claim if succeeds { result == (weight > (old self).weight_to_skip()) }
   claim if succeeds and weight == 0.0 { not result }
   claim if succeeds and weight > 0.0 and old @size() < @capacity() { result }
   claim if succeeds and not result {
@@ -69,6 +70,29 @@ pub fn Weighted.offer(
   @lottery.admit(tickets.draw_under(@lottery.cutoff(), weight, source.next_bits()), item)
   @gap = draw_gap(@lottery, edit source)
   true
+}
+
+// Returns how much weight can go by before the next pick. You can `skip` items in place of offering
+// them, as long as their total is no more than this. Offer the item that would take it over. If the
+// amount is too large for an F64, this returns the largest one.
+pub fn Weighted.weight_to_skip(self) -> F64 {
+  claim result >= 0.0 and result.is_finite()
+  claim if @size() < @capacity() { result == 0.0 }
+
+  @gap.weight()
+}
+
+// Accounts for items that went by without being offered, given their total weight. That has the
+// same effect as offering them, apart from rounding. It fails if the weight is a bad one, or more
+// than `weight_to_skip()`.
+pub fn Weighted.skip(edit self, weight: F64) fails BadWeight | BadSkip {
+  claim succeeds == (0.0 <= weight <= (old self).weight_to_skip())
+  claim if fails { identical(self, old self) }
+  claim identical(@lottery, old @lottery)
+
+  checked = Weight.of(weight) else fail BadWeight { weight }
+  if checked > @gap.weight() { fail BadSkip.past_next_pick }
+  @gap.shorten(checked)
 }
 
 // Returns the sample in the order of the draws, so its first few items are a weighted sample too.
