@@ -35,3 +35,16 @@ BadSkip is Shown {
     }
   }
 }
+
+// A merge was refused, because the smaller sampler has dropped items that the larger might keep.
+pub data CapacityMismatch { capacity: Size, other_capacity: Size }
+
+CapacityMismatch is Shown {
+  fn text(self) -> Text {
+    "can't merge samplers of capacities {@capacity} and {@other_capacity}"
+  }
+}
+
+fn check_capacities(capacity: Size, other_capacity: Size) fails CapacityMismatch {
+  if capacity != other_capacity { fail CapacityMismatch { capacity, other_capacity } }
+}

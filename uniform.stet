@@ -100,6 +100,33 @@ pub fn Uniform.skip(edit self, count: Int) fails BadSkip {
   @seen += count
 }
 
+// Takes in a sampler of a separate stream, as if this one had been offered both streams. It can
+// then go on sampling. The two must have had independent random numbers, and not the same seed.
+pub fn Uniform.merge(edit self, take other: Uniform<T>, edit source: any Source)
+    fails CapacityMismatch {
+  require other.seen <= Int.max_value() - @seen
+
+  claim fails == (old @capacity() != (old other).capacity())
+  claim if fails { identical(self, old self) and identical(source, old source) }
+  claim if succeeds {
+    @seen == old @seen + old other.seen and @capacity() == old @capacity()
+  }
+
+  claim if succeeds {
+    every x: T {
+      offered = (old self).copies_of(x) + (old other).copies_of(x)
+      if @seen <= @capacity() { @copies_of(x) == offered } else { @copies_of(x) <= offered }
+    }
+  }
+
+  check_capacities(@capacity(), other.capacity())
+  @seen += other.seen
+  @lottery.absorb(take other.lottery)
+
+  // The old gap was drawn for a higher cutoff. Gaps have no memory, so a new one is just as fair.
+  @next_pick = draw_next_pick(@lottery, @seen, edit source)
+}
+
 // Returns the sample in random order, so its first few items are a uniform sample too. If you go on
 // using the sampler, the items are copied, and otherwise they're moved.
 pub fn Uniform.items(take self) -> List<T> {
@@ -114,6 +141,7 @@ pub fn Uniform.items(take self) -> List<T> {
 fn draw_next_pick<T: Owned>(lottery: Lottery<T>, seen: Int, edit source: any Source) -> Int {
   proved require seen >= 0
 
+  if lottery.capacity == 0 { return past_the_end }
   if lottery.size() < lottery.capacity { return seen }
 
   // Each item weighs 1, so the gap's whole part is a number of items.

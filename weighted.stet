@@ -95,6 +95,32 @@ pub fn Weighted.skip(edit self, weight: F64) fails BadWeight | BadSkip {
   @gap.shorten(checked)
 }
 
+// Takes in a sampler of a separate stream, as if this one had been offered both streams. It can
+// then go on sampling. The two must have had independent random numbers, and not the same seed.
+pub fn Weighted.merge(edit self, take other: Weighted<T>, edit source: any Source)
+    fails CapacityMismatch {
+  spec total = old @size() + (old other).size()
+
+  claim fails == (old @capacity() != (old other).capacity())
+  claim if fails { identical(self, old self) and identical(source, old source) }
+  claim if succeeds {
+    @size() == min(total, @capacity()) and @capacity() == old @capacity()
+  }
+
+  claim if succeeds {
+    every x: T {
+      offered = (old self).copies_of(x) + (old other).copies_of(x)
+      if total <= @capacity() { @copies_of(x) == offered } else { @copies_of(x) <= offered }
+    }
+  }
+
+  check_capacities(@capacity(), other.capacity())
+  @lottery.absorb(take other.lottery)
+
+  // The old gap was drawn for a higher cutoff. Gaps have no memory, so a new one is just as fair.
+  @gap = draw_gap(@lottery, edit source)
+}
+
 // Returns the sample in the order of the draws, so its first few items are a weighted sample too.
 // If you go on using the sampler, the items are copied, and otherwise they're moved.
 pub fn Weighted.items(take self) -> List<T> {
@@ -107,6 +133,7 @@ pub fn Weighted.items(take self) -> List<T> {
 }
 
 fn draw_gap<T: Owned>(lottery: Lottery<T>, edit source: any Source) -> Gap {
+  if lottery.capacity == 0 { return :endless }
   if lottery.size() < lottery.capacity { return :closed }
   Gap.from_log2(tickets.draw_log_gap(lottery.cutoff(), source.next_bits()))
 }

@@ -50,6 +50,38 @@ pub fn Lottery.admit(edit self, ticket: Ticket, take item: T) {
   }
 }
 
+// Keeps the lowest tickets of the two lotteries.
+pub fn Lottery.absorb(edit self, take other: Lottery<T>) {
+  claim @capacity == old @capacity
+  claim @size() == min(old @size() + (old other).size(), @capacity)
+
+  claim every x: T {
+    offered = (old self).copies_of(x) + (old other).copies_of(x)
+    if old @size() + (old other).size() <= @capacity {
+      @copies_of(x) == offered
+    } else {
+      @copies_of(x) <= offered
+    }
+  }
+
+  arrivals = (take other.entries).into_list()
+  spec entries = arrivals
+
+  for at, entry in take arrivals {
+    invariant @capacity == old @capacity and @size() == min(old @size() + at, @capacity)
+    invariant every x: T {
+      offered = (old self).copies_of(x) + entries[..at].count(each => identical(each.item, x))
+      if old @size() + at <= @capacity {
+        @copies_of(x) == offered
+      } else {
+        @copies_of(x) <= offered
+      }
+    }
+
+    if entry.ticket < @cutoff() { @admit(entry.ticket, entry.item) }
+  }
+}
+
 // Returns the items, from the lowest ticket to the highest.
 pub fn Lottery.into_items(take self) -> List<T> {
   claim result.size == (old self).size()

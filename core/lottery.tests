@@ -28,3 +28,13 @@ fn lottery_of(capacity: Size, numbers: [i8]) -> Lottery<i8> {
 test "it keeps the start of the sorted list" (capacity: SmallCapacity, numbers: List<i8>) {
   expect lottery_of(capacity, numbers).into_items() == numbers.sorted().first_items(capacity)
 }
+
+test "two lotteries make the one of both lists" (
+  capacity: SmallCapacity,
+  a: List<i8>,
+  b: List<i8>,
+) {
+  var lottery = lottery_of(capacity, a)
+  lottery.absorb(lottery_of(capacity, b))
+  expect lottery.into_items() == (a + b).sorted().first_items(capacity)
+}
