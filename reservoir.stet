@@ -6,7 +6,7 @@
 
 pub module
 
-part uniform, weighted
+part uniform, weighted, stratified
 
 import random
 import ./core/gap { Gap, Weight }
