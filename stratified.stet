@@ -47,11 +47,51 @@ pub fn Stratified.offer(
   @groups.get_or_insert(group, Uniform.new(@capacity)).offer(item, edit source)
 }
 
+// Takes in a sampler of a separate stream, group by group, as if this one had been offered both
+// streams. The two must have had independent random numbers, and not the same seed.
+pub fn Stratified.merge(edit self, take other: Stratified<K, T>, edit source: any Source)
+    fails CapacityMismatch {
+  claim fails == (old @capacity != old other.capacity)
+  claim if fails { identical(self, old self) and identical(source, old source) }
+  claim @capacity == old @capacity
+  claim if succeeds {
+    every group: K {
+      @seen(group) == (old self).seen(group) + (old other).seen(group)
+    }
+  }
+
+  check_capacities(@capacity, other.capacity)
+  arrivals = (take other.groups).into_list()
+  for at, (group, sampler) in take arrivals {
+    invariant every key: K {
+      added = if is_among_first(old other.groups, at, key) { (old other).seen(key) } else { 0 }
+      @seen(key) == (old self).seen(key) + added
+    }
+
+    @groups.get_or_insert(group, Uniform.new(@capacity)).merge(sampler, edit source)
+  }
+}
+
 // Returns each group's sample, in random order. If you go on using the sampler, the items are
 // copied, and otherwise they're moved.
 pub fn Stratified.items(take self) -> Map<K, List<T>> {
+  claim every group: K { result.has(group) == (old @groups).has(group) }
+  claim every group, items in result {
+    items.size == min((old self).seen(group), old @capacity) and every x: T {
+      items.count(item => identical(item, x)) == (old self).copies_of(group, x)
+    }
+  }
+
+  groups = (take @groups).into_list()
   var samples = Map<K, List<T>>()
-  for (group, sampler) in take (take @groups).into_list() {
+  for at, (group, sampler) in take groups {
+    invariant every key: K { samples.has(key) == is_among_first(old @groups, at, key) }
+    invariant every key, items in samples {
+      items.size == min((old self).seen(key), old @capacity) and every x: T {
+        items.count(item => identical(item, x)) == (old self).copies_of(key, x)
+      }
+    }
+
     _ = samples.put(group, sampler.items())
   }
 
@@ -61,4 +101,8 @@ pub fn Stratified.items(take self) -> Map<K, List<T>> {
 // How many of the items in a group's sample are the same as x.
 pub spec fn Stratified.copies_of(self, group: K, x: T) -> Int {
   if @groups.get(group) is some(sampler) { sampler.copies_of(x) } else { 0 }
+}
+
+spec fn is_among_first<K: Key, V>(map: Map<K, V>, count: Int, key: K) -> Bool {
+  map.position(key) is some(position) and position < count
 }

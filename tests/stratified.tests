@@ -1,5 +1,5 @@
 import random
-import reservoir { Source, Stratified, Uniform }
+import reservoir { CapacityMismatch, Source, Stratified }
 import ./odds
 
 type Region = north | south | east
@@ -63,4 +63,31 @@ test "a rare group isn't crowded out, and a key can be borrowed text" {
   for item in 0..1000 { sampler.offer("common", item, edit rng) }
   expect sampler.groups["rare"].items() == [-1] and sampler.groups["common"].size() == 2
   expect sampler.seen("common") == 1000 and sampler.seen("absent") == 0
+}
+
+test "merged samplers have the odds of one that saw it all" {
+  (first_cut, second_cut) = each((0, 8), (1, 4), (3, 8), (5, 6))
+  expect odds.fit(odds_of_independent_groups(), (edit rng) => {
+    var sampler = sampler_of(2, 0, stream[..first_cut], edit rng)
+    sampler.merge(sampler_of(2, first_cut, stream[first_cut..second_cut], edit rng), edit rng)
+    for item in second_cut..stream.size { sampler.offer(stream[item], item, edit rng) }
+    samples = sampler.items()
+    samples[:north] + samples[:south]
+  })
+}
+
+test "a merge has the groups of both streams" (a: List<Region>, b: List<Region>, seed: Int) {
+  capacity = each(0, 1, 3)
+  var rng = random.new(seed)
+  var sampler = sampler_of(capacity, 0, a, edit rng)
+  sampler.merge(sampler_of(capacity, a.size, b, edit rng), edit rng)
+  expect is_sound(sampler, capacity, a + b)
+}
+
+test "samplers of different capacities don't merge, even if they share no group" {
+  var rng = random.new(1)
+  var sampler = sampler_of(2, 0, [:north], edit rng)
+  other = sampler_of(3, 1, [:south], edit rng)
+  expect sampler.merge(other, edit rng) fails CapacityMismatch { capacity: 2, other_capacity: 3 }
+  expect is_sound(sampler, 2, [:north])
 }
