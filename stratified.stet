@@ -37,11 +37,7 @@ pub fn Stratified.offer(
 
   claim every x: T {
     offered = (old self).copies_of(group, x) + Int(identical(x, old item))
-    if @seen(group) <= @capacity {
-      @copies_of(group, x) == offered
-    } else {
-      @copies_of(group, x) <= offered
-    }
+    keeps(@copies_of(group, x), offered, has_room: @seen(group) <= @capacity)
   }
 
   @groups.get_or_insert(group, Uniform.new(@capacity)).offer(item, edit source)
@@ -60,6 +56,15 @@ pub fn Stratified.merge(edit self, take other: Stratified<K, T>, edit source: an
     }
   }
 
+  claim if succeeds {
+    every group: K {
+      every x: T {
+        offered = (old self).copies_of(group, x) + (old other).copies_of(group, x)
+        keeps(@copies_of(group, x), offered, has_room: @seen(group) <= @capacity)
+      }
+    }
+  }
+
   check_capacities(@capacity, other.capacity)
   arrivals = (take other.groups).into_list()
   for at, (group, sampler) in take arrivals {
@@ -68,8 +73,39 @@ pub fn Stratified.merge(edit self, take other: Stratified<K, T>, edit source: an
       @seen(key) == (old self).seen(key) + added
     }
 
-    @groups.get_or_insert(group, Uniform.new(@capacity)).merge(sampler, edit source)
+    invariant every key: K {
+      every x: T {
+        added = if is_among_first(old other.groups, at, key) {
+          (old other).copies_of(key, x)
+        } else {
+          0
+        }
+
+        offered = (old self).copies_of(key, x) + added
+        keeps(@copies_of(key, x), offered, has_room: @seen(key) <= @capacity)
+      }
+    }
+
+    @merge_group(group, sampler, edit source)
   }
+}
+
+fn Stratified.merge_group(edit self, group: K, take sampler: Uniform<T>, edit source: any Source)
+    fails CapacityMismatch {
+  proved require sampler.capacity() == @capacity
+
+  claim succeeds and @capacity == old @capacity
+  claim @seen(group) == (old self).seen(group) + old sampler.seen
+  claim every other: K {
+    other == group or identical(@groups.get(other), (old @groups).get(other))
+  }
+
+  claim every x: T {
+    offered = (old self).copies_of(group, x) + (old sampler).copies_of(x)
+    keeps(@copies_of(group, x), offered, has_room: @seen(group) <= @capacity)
+  }
+
+  @groups.get_or_insert(group, Uniform.new(@capacity)).merge(sampler, edit source)
 }
 
 // Returns each group's sample, in random order. If you go on using the sampler, the items are

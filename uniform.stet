@@ -50,7 +50,7 @@ pub fn Uniform.offer(edit self, take item: T, edit source: any Source) -> ignora
 
   claim every x: T {
     offered = (old self).copies_of(x) + Int(identical(x, old item))
-    if @seen <= @capacity() { @copies_of(x) == offered } else { @copies_of(x) <= offered }
+    keeps(@copies_of(x), offered, has_room: @seen <= @capacity())
   }
 
   @seen += 1
@@ -66,9 +66,18 @@ pub fn Uniform.offer_all<T: Owned + Copy>(edit self, items: [T], edit source: an
 
   claim @seen == old @seen + items.size and @capacity() == old @capacity()
 
+  claim every x: T {
+    offered = (old self).copies_of(x) + items.count(item => identical(item, x))
+    keeps(@copies_of(x), offered, has_room: @seen <= @capacity())
+  }
+
   var at = 0
   while at < items.size {
     decreases items.size - at
+    invariant every x: T {
+      offered = (old self).copies_of(x) + items[..at].count(item => identical(item, x))
+      keeps(@copies_of(x), offered, has_room: @seen <= @capacity())
+    }
 
     skipped = min(@items_to_skip(), items.size - at)
     @seen += skipped
@@ -115,7 +124,7 @@ pub fn Uniform.merge(edit self, take other: Uniform<T>, edit source: any Source)
   claim if succeeds {
     every x: T {
       offered = (old self).copies_of(x) + (old other).copies_of(x)
-      if @seen <= @capacity() { @copies_of(x) == offered } else { @copies_of(x) <= offered }
+      keeps(@copies_of(x), offered, has_room: @seen <= @capacity())
     }
   }
 

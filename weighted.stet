@@ -57,7 +57,7 @@ pub fn Weighted.offer(
   claim if succeeds and result {
     every x: T {
       offered = (old self).copies_of(x) + Int(identical(x, old item))
-      if old @size() < @capacity() { @copies_of(x) == offered } else { @copies_of(x) <= offered }
+      keeps(@copies_of(x), offered, has_room: old @size() < @capacity())
     }
   }
 
@@ -110,7 +110,7 @@ pub fn Weighted.merge(edit self, take other: Weighted<T>, edit source: any Sourc
   claim if succeeds {
     every x: T {
       offered = (old self).copies_of(x) + (old other).copies_of(x)
-      if total <= @capacity() { @copies_of(x) == offered } else { @copies_of(x) <= offered }
+      keeps(@copies_of(x), offered, has_room: total <= @capacity())
     }
   }
 

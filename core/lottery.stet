@@ -40,7 +40,7 @@ pub fn Lottery.admit(edit self, ticket: Ticket, take item: T) {
 
   claim every x: T {
     offered = (old self).copies_of(x) + Int(identical(x, old item))
-    if old @size() < @capacity { @copies_of(x) == offered } else { @copies_of(x) <= offered }
+    keeps(@copies_of(x), offered, has_room: old @size() < @capacity)
   }
 
   if @entries.size < @capacity {
@@ -57,11 +57,7 @@ pub fn Lottery.absorb(edit self, take other: Lottery<T>) {
 
   claim every x: T {
     offered = (old self).copies_of(x) + (old other).copies_of(x)
-    if old @size() + (old other).size() <= @capacity {
-      @copies_of(x) == offered
-    } else {
-      @copies_of(x) <= offered
-    }
+    keeps(@copies_of(x), offered, has_room: old @size() + (old other).size() <= @capacity)
   }
 
   arrivals = (take other.entries).into_list()
@@ -71,11 +67,7 @@ pub fn Lottery.absorb(edit self, take other: Lottery<T>) {
     invariant @capacity == old @capacity and @size() == min(old @size() + at, @capacity)
     invariant every x: T {
       offered = (old self).copies_of(x) + entries[..at].count(each => identical(each.item, x))
-      if old @size() + at <= @capacity {
-        @copies_of(x) == offered
-      } else {
-        @copies_of(x) <= offered
-      }
+      keeps(@copies_of(x), offered, has_room: old @size() + at <= @capacity)
     }
 
     if entry.ticket < @cutoff() { @admit(entry.ticket, entry.item) }
@@ -106,4 +98,9 @@ pub fn Lottery.into_items(take self) -> List<T> {
 // How many of the items are the same as x.
 pub spec fn Lottery.copies_of(self, x: T) -> Int {
   @entries.items().count(entry => identical(entry.item, x))
+}
+
+// A sample never has more copies of an item than were offered, and has them all if there was room.
+pub spec fn keeps(copies: Int, offered: Int, has_room: Bool) -> Bool {
+  if has_room { copies == offered } else { copies <= offered }
 }
