@@ -64,6 +64,7 @@ pub fn Uniform.offer(edit self, take item: T, edit source: any Source) -> ignora
 pub fn Uniform.offer_all<T: Owned + Copy>(edit self, items: [T], edit source: any Source) {
   require items.size <= Int.max_value() - @seen
 
+  claim terminates
   claim @seen == old @seen + items.size and @capacity() == old @capacity()
 
   claim every x: T {
@@ -74,6 +75,7 @@ pub fn Uniform.offer_all<T: Owned + Copy>(edit self, items: [T], edit source: an
   var at = 0
   while at < items.size {
     decreases items.size - at
+    invariant at >= 0 and @seen == old @seen + at
     invariant every x: T {
       offered = (old self).copies_of(x) + items[..at].count(item => identical(item, x))
       keeps(@copies_of(x), offered, has_room: @seen <= @capacity())

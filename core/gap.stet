@@ -7,7 +7,7 @@ pub type Gap = closed | endless | drawn(Scaled)
 
 // A weight of `length * unit`. With extreme weights, a plain F64 would overflow or lose its digits.
 // The unit is a power of two, so scaling is exact, and it's 1 for ordinary weights.
-pub type Scaled { length: F64, unit: F64 }
+pub type Scaled { length: Weight, unit: Weight } where unit > 0.0
 
 // Weights are between 2^-1074 and 2^1024, so this brings any gap well inside that range.
 const scaling_exponent = 500
