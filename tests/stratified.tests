@@ -63,6 +63,7 @@ test "a rare group isn't crowded out, and a key can be borrowed text" {
   for item in 0..1000 { sampler.offer("common", item, edit rng) }
   expect sampler.groups["rare"].items() == [-1] and sampler.groups["common"].size() == 2
   expect sampler.seen("common") == 1000 and sampler.seen("absent") == 0
+  expect sampler.capacity_per_group() == 2
 }
 
 test "merged samplers have the odds of one that saw it all" {

@@ -1,5 +1,5 @@
 import random
-import reservoir { Source, Uniform }
+import reservoir { BadSkip, Source, Uniform }
 import ./odds
 import ./sources { Script, Scripted }
 
@@ -96,6 +96,9 @@ test "a bad skip is refused, and changes nothing" {
   expect sampler.skip(-1) fails :negative
   expect sampler.seen == 100 and sampler.items_to_skip() == gap
 }
+
+expect "{BadSkip.negative}" == "can't skip a negative amount"
+expect "{BadSkip.past_next_pick}" == "can't skip past the sampler's next pick"
 
 test "nothing can be skipped while there's room" {
   var rng = random.new(1)
