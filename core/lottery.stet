@@ -26,6 +26,8 @@ pub fn Lottery.cutoff(self) -> F64 {
   }
 
   if @entries.size < @capacity { return F64.infinity() }
+
+  // No ticket is higher than the one at the heap's root.
   proof heap_root_is_minimum(@entries.items(), is_higher)
   highest = @entries.peek() else return -F64.infinity()
   highest.ticket
