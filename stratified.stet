@@ -30,6 +30,13 @@ pub fn Stratified.offer(
   edit source: any Source,
 ) -> ignorable Bool {
   claim @capacity == old @capacity and @seen(group) == (old self).seen(group) + 1
+  claim result == (old self).picks_next(group)
+  claim if result {
+    @copies_of(group, old item) >= 1
+  } else {
+    identical(source, old source)
+      and every x: T { @copies_of(group, x) == (old self).copies_of(group, x) }
+  }
 
   claim every other: K {
     other == group or identical(@groups.get(other), (old @groups).get(other))
@@ -137,6 +144,11 @@ pub fn Stratified.items(take self) -> Map<K, List<T>> {
 // How many of the items in a group's sample are the same as x.
 pub spec fn Stratified.copies_of(self, group: K, x: T) -> Int {
   if @groups.get(group) is some(sampler) { sampler.copies_of(x) } else { 0 }
+}
+
+// Whether a group's next item will be picked.
+pub spec fn Stratified.picks_next(self, group: K) -> Bool {
+  if @groups.get(group) is some(sampler) { sampler.items_to_skip() == 0 } else { @capacity > 0 }
 }
 
 spec fn is_among_first<K: Key, V>(map: Map<K, V>, count: Int, key: K) -> Bool {

@@ -56,6 +56,22 @@ test "each group keeps its own items, up to the capacity" (regions: List<Region>
   expect is_sound(sampler_of(capacity, 0, regions, edit rng), capacity, regions)
 }
 
+test "offer says whether the item was picked" (regions: List<Region>, seed: Int) {
+  var rng = random.new(seed), sampler = Stratified<Region, Int>.new(each(0, 1, 3))
+  for item, region in stream + regions {
+    was_picked = sampler.offer(region, item, edit rng)
+    expect was_picked == sampler.items()[region].has(item)
+  }
+}
+
+test "offer says no to most of a long stream" {
+  var rng = random.new(1), sampler = Stratified<Int, Int>.new(10), picks = 0
+  for item in 0..20_000 { picks += Int(sampler.offer(item % 2, item, edit rng)) }
+
+  // Each group has about 10 * (1 + ln(1000)) picks, so there are about 158.
+  expect 110 < picks < 210
+}
+
 test "a rare group isn't crowded out, and a key can be borrowed text" {
   var rng = random.new(1), sampler = Stratified<Text, Int>.new(2)
   key: Str = "rare"
