@@ -1,7 +1,8 @@
 // Runs long streams and large samples through each sampler, checks a statistic of each sample, and
-// prints how long it took.
+// prints how long it took. Each runs under a memory limit that its stream is far too long for.
 import random
 import reservoir { Stratified, Uniform, Weighted }
+import tasks
 
 const length = 20_000_000
 
@@ -66,11 +67,18 @@ fn check_stratified(edit rng: random.Rng) {
   check("stratified", items, 100_000, length, 0.5, start)
 }
 
+// Fails if the work needs more than this many megabytes.
+fn within_memory<E: Copy>(megabytes: Int, work: fn(edit random.Rng) fails E) {
+  tasks.isolated(limits: tasks.Limits { memory: megabytes << 20 }, () => {
+    var rng = random.new(1)
+    work(edit rng)
+  })
+}
+
 fn main() {
-  var rng = random.new(1)
-  check_uniform(edit rng)
-  check_longest_stream(edit rng)
-  check_large_merge(edit rng)
-  check_weighted(edit rng)
-  check_stratified(edit rng)
+  within_memory(2, check_uniform)
+  within_memory(2, check_longest_stream)
+  within_memory(32, check_large_merge)
+  within_memory(2, check_weighted)
+  within_memory(20, check_stratified)
 }
