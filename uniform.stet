@@ -47,6 +47,7 @@ pub fn Uniform.offer(edit self, take item: T, edit source: any Source) -> ignora
   claim result == ((old self).items_to_skip() == 0)
   claim if result { @copies_of(old item) >= 1 } else { @has_skipped(old self, 1) }
   claim result or identical(source, old source)
+  claim result or cost.memory() <= 0
 
   claim every x: T {
     offered = (old self).copies_of(x) + Int(identical(x, old item))
@@ -105,6 +106,7 @@ pub fn Uniform.items_to_skip(self) -> Int {
 pub fn Uniform.skip(edit self, count: Int) fails BadSkip {
   claim fails == (count < 0 or count > (old self).items_to_skip())
   claim if succeeds { @has_skipped(old self, count) } else { identical(self, old self) }
+  claim cost.memory() <= 0
 
   if count < 0 { fail :negative }
   if count > @items_to_skip() { fail :past_next_pick }

@@ -50,6 +50,8 @@ pub fn Weighted.offer(
     identical(@lottery, old @lottery) and identical(source, old source)
   }
 
+  claim if fails or not result { cost.memory() <= 0 }
+
   claim if succeeds and result {
     @size() == min(old @size() + 1, @capacity()) and @copies_of(old item) >= 1
   }
@@ -89,6 +91,7 @@ pub fn Weighted.skip(edit self, weight: F64) fails BadWeight | BadSkip {
   claim succeeds == (0.0 <= weight <= (old self).weight_to_skip())
   claim if fails { identical(self, old self) }
   claim identical(@lottery, old @lottery)
+  claim cost.memory() <= 0
 
   checked = Weight.of(weight) else fail BadWeight { weight }
   if checked > @gap.weight() { fail BadSkip.past_next_pick }

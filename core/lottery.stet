@@ -1,5 +1,6 @@
 // What every sampler is built on. Each item has a ticket, which is a random number, and the items
 // with the lowest tickets are the sample. This module keeps those, and tickets.stet draws them.
+import cost
 
 pub type Ticket = F64 where it.is_finite()
 
@@ -39,6 +40,7 @@ pub fn Lottery.admit(edit self, ticket: Ticket, take item: T) {
 
   claim @capacity == old @capacity and @size() == min(old @size() + 1, @capacity)
   claim @copies_of(old item) >= 1
+  claim if old @size() == @capacity { cost.memory() <= 0 }
 
   claim every x: T {
     offered = (old self).copies_of(x) + Int(identical(x, old item))
@@ -56,6 +58,7 @@ pub fn Lottery.admit(edit self, ticket: Ticket, take item: T) {
 pub fn Lottery.absorb(edit self, take other: Lottery<T>) {
   claim @capacity == old @capacity
   claim @size() == min(old @size() + (old other).size(), @capacity)
+  claim if old @size() == @capacity { cost.memory() <= 0 }
 
   claim every x: T {
     offered = (old self).copies_of(x) + (old other).copies_of(x)
