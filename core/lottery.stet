@@ -26,6 +26,11 @@ pub fn Lottery.cutoff(self) -> F64 {
     every entry in @entries.items() { entry.ticket <= result }
   }
 
+  claim if @capacity == 0 { result == -F64.infinity() }
+  claim if @size() == @capacity and @capacity > 0 {
+    any entry in @entries.items() { entry.ticket == result }
+  }
+
   if @entries.size < @capacity { return F64.infinity() }
 
   // No ticket is higher than the one at the heap's root.
@@ -47,6 +52,16 @@ pub fn Lottery.admit(edit self, ticket: Ticket, take item: T) {
     keeps(@copies_of(x), offered, has_room: old @size() < @capacity)
   }
 
+  // The new entry is added, and one at the cutoff is dropped if there was no room.
+  claim every bound: Ticket {
+    dropped = Int(old @size() == @capacity and (old self).cutoff() < bound)
+    @count_under(bound) == (old self).count_under(bound) + Int(ticket < bound) - dropped
+  }
+
+  claim every entry in @entries.items() {
+    (old self).has(entry) or (identical(entry.ticket, ticket) and identical(entry.item, old item))
+  }
+
   if @entries.size < @capacity {
     @entries.push(Entry { ticket, item }, is_higher)
   } else {
@@ -65,6 +80,15 @@ pub fn Lottery.absorb(edit self, take other: Lottery<T>) {
     keeps(@copies_of(x), offered, has_room: old @size() + (old other).size() <= @capacity)
   }
 
+  // A ticket is only lost if lower or equal ones fill the lottery.
+  claim every bound: Ticket {
+    offered = (old self).count_under(bound) + (old other).count_under(bound)
+    @count_under(bound) == min(offered, @capacity)
+  }
+
+  // Each item keeps its own ticket.
+  claim every entry in @entries.items() { (old self).has(entry) or (old other).has(entry) }
+
   arrivals = (take other.entries).into_list()
   spec entries = arrivals
 
@@ -74,6 +98,13 @@ pub fn Lottery.absorb(edit self, take other: Lottery<T>) {
       offered = (old self).copies_of(x) + entries[..at].count(each => identical(each.item, x))
       keeps(@copies_of(x), offered, has_room: old @size() + at <= @capacity)
     }
+
+    invariant every bound: Ticket {
+      offered = (old self).count_under(bound) + entries[..at].count(each => each.ticket < bound)
+      @count_under(bound) == min(offered, @capacity)
+    }
+
+    invariant every kept in @entries.items() { (old self).has(kept) or (old other).has(kept) }
 
     if entry.ticket < @cutoff() { @admit(entry.ticket, entry.item) }
   }
@@ -86,6 +117,8 @@ pub fn Lottery.into_items(take self) -> List<T> {
     result.count(item => identical(item, x)) == (old self).copies_of(x)
   }
 
+  claim any order: List<Entry<T>> { (old self).ranks(order, result) }
+
   var entries = (take @entries).into_list()
   entries.sort_by(entry => entry.ticket)
   spec sorted = entries
@@ -97,12 +130,29 @@ pub fn Lottery.into_items(take self) -> List<T> {
     items.push(entry.item)
   }
 
+  prove (old self).ranks(sorted, items)
   items
 }
 
 // How many of the items are the same as x.
 pub spec fn Lottery.copies_of(self, x: T) -> Int {
   @entries.items().count(entry => identical(entry.item, x))
+}
+
+// How many of the tickets are under a bound. Knowing that for every bound is knowing the tickets.
+pub spec fn Lottery.count_under(self, bound: F64) -> Int {
+  @entries.items().count(entry => entry.ticket < bound)
+}
+
+// Whether `order` has the entries from the lowest ticket to the highest, and these are its items.
+spec fn Lottery.ranks(self, order: [Entry<T>], items: [T]) -> Bool {
+  is_permutation(order, @entries.items())
+    and order.sorted((a, b) => a.ticket < b.ticket)
+    and identical(items, order.map(entry => entry.item))
+}
+
+spec fn Lottery.has(self, entry: Entry<T>) -> Bool {
+  any each in @entries.items() { identical(each, entry) }
 }
 
 // A sample never has more copies of an item than were offered, and has them all if there was room.
