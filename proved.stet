@@ -36,3 +36,41 @@ pub fn full_weighted_stays_level(
   sampler.offer(item, weight, edit rng)
   sampler.merge(other, edit rng)
 }
+
+// Skipping leaves a sampler just as offering those items would, in every field.
+pub fn uniform_skip_is_offering(
+  sampler: Uniform<Int>,
+  items: [Int],
+  edit rng: random.Rng,
+) -> ProofOnly<Bool> {
+  require items.size <= sampler.items_to_skip()
+
+  claim succeeds and result and identical(rng, old rng)
+
+  var skipped = copy sampler, offered = copy sampler
+  skipped.skip(items.size)
+  for at, item in items {
+    invariant offered.has_skipped(sampler, at) and identical(rng, old rng)
+
+    offered.offer(item, edit rng)
+  }
+
+  proof_only(identical(skipped, offered))
+}
+
+// For weights, that holds of one item at a time, since a total may be rounded.
+pub fn weighted_skip_is_offering(
+  sampler: Weighted<Int>,
+  item: Int,
+  weight: F64,
+  edit rng: random.Rng,
+) -> ProofOnly<Bool> {
+  require 0.0 <= weight <= sampler.weight_to_skip()
+
+  claim succeeds and result and identical(rng, old rng)
+
+  var skipped = copy sampler, offered = copy sampler
+  skipped.skip(weight)
+  offered.offer(item, weight, edit rng)
+  proof_only(identical(skipped, offered))
+}

@@ -50,6 +50,7 @@ pub fn Weighted.offer(
     identical(@lottery, old @lottery) and identical(source, old source)
   }
 
+  claim if succeeds and not result { @gap.is_shortened(old @gap, weight) }
   claim if fails or not result { cost.memory() <= 0 }
 
   claim if succeeds and result {
@@ -89,7 +90,7 @@ pub fn Weighted.weight_to_skip(self) -> F64 {
 // than `weight_to_skip()`.
 pub fn Weighted.skip(edit self, weight: F64) fails BadWeight | BadSkip {
   claim succeeds == (0.0 <= weight <= (old self).weight_to_skip())
-  claim if fails { identical(self, old self) }
+  claim if succeeds { @gap.is_shortened(old @gap, weight) } else { identical(self, old self) }
   claim identical(@lottery, old @lottery)
   claim cost.memory() <= 0
 

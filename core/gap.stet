@@ -42,5 +42,15 @@ pub fn Gap.weight(self) -> Weight {
 pub fn Gap.shorten(edit self, weight: Weight) {
   proved require weight <= @weight()
 
+  claim @is_shortened(old self, weight)
+
   if edit self is :drawn(scaled) { scaled.length -= weight / scaled.unit }
+}
+
+// Whether this is what's left of `before` once a weight has gone by.
+pub spec fn Gap.is_shortened(self, before: Gap, weight: F64) -> Bool {
+  :drawn(whole) = before else return identical(self, before)
+  self is :drawn(left)
+    and identical(left.unit, whole.unit)
+    and identical(left.length, whole.length - weight / whole.unit)
 }
