@@ -105,6 +105,7 @@ pub fn Uniform.items_to_skip(self) -> Int {
 // It fails if `count` is negative, or more than `items_to_skip()`.
 pub fn Uniform.skip(edit self, count: Int) fails BadSkip {
   claim fails == (count < 0 or count > (old self).items_to_skip())
+  claim (fails :negative) == (count < 0)
   claim if succeeds { @has_skipped(old self, count) } else { identical(self, old self) }
   claim cost.memory() <= 0
 

@@ -41,6 +41,7 @@ pub fn Weighted.offer(
   edit source: any Source,
 ) -> ignorable Bool fails BadWeight {
   claim fails == (weight < 0.0 or not weight.is_finite())
+  claim if fails BadWeight { weight: reported } { identical(reported, weight) }
   claim if fails { identical(self, old self) and identical(source, old source) }
   claim @capacity() == old @capacity()
   claim if succeeds { result == (weight > (old self).weight_to_skip()) }
@@ -90,6 +91,8 @@ pub fn Weighted.weight_to_skip(self) -> F64 {
 // than `weight_to_skip()`.
 pub fn Weighted.skip(edit self, weight: F64) fails BadWeight | BadSkip {
   claim succeeds == (0.0 <= weight <= (old self).weight_to_skip())
+  claim (fails BadWeight { .. }) == (weight < 0.0 or not weight.is_finite())
+  claim if fails BadWeight { weight: reported } { identical(reported, weight) }
   claim if succeeds { @gap.is_shortened(old @gap, weight) } else { identical(self, old self) }
   claim identical(@lottery, old @lottery)
   claim cost.memory() <= 0
