@@ -8,6 +8,7 @@ pub type Stratified<K: Key + Owned + Copy, T: Owned> {
   pub readonly groups: Map<K, Uniform<T>>,
 }
   claim every _, sampler in @groups { sampler.capacity() == @capacity }
+  claim every _, sampler in @groups { sampler.seen > 0 }
 
 // Returns an empty sampler that will keep up to `capacity` items of each group.
 pub fn Stratified.new(capacity: Size) -> Stratified<K, T> {
@@ -63,6 +64,10 @@ pub fn Stratified.merge(edit self, take other: Stratified<K, T>, edit source: an
     }
   }
 
+  claim every group: K {
+    (old other.groups).has(group) or identical(@groups.get(group), (old @groups).get(group))
+  }
+
   claim if succeeds {
     every group: K {
       every x: T {
@@ -78,6 +83,10 @@ pub fn Stratified.merge(edit self, take other: Stratified<K, T>, edit source: an
     invariant every key: K {
       added = if is_among_first(old other.groups, at, key) { (old other).seen(key) } else { 0 }
       @seen(key) == (old self).seen(key) + added
+    }
+
+    invariant every key: K {
+      (old other.groups).has(key) or identical(@groups.get(key), (old @groups).get(key))
     }
 
     invariant every key: K {
@@ -99,7 +108,7 @@ pub fn Stratified.merge(edit self, take other: Stratified<K, T>, edit source: an
 
 fn Stratified.merge_group(edit self, group: K, take sampler: Uniform<T>, edit source: any Source)
     fails CapacityMismatch {
-  proved require sampler.capacity() == @capacity
+  proved require sampler.capacity() == @capacity and sampler.seen > 0
 
   claim succeeds and @capacity == old @capacity
   claim @seen(group) == (old self).seen(group) + old sampler.seen

@@ -101,6 +101,15 @@ test "a merge has the groups of both streams" (a: List<Region>, b: List<Region>,
   expect is_sound(sampler, capacity, a + b)
 }
 
+test "a merge leaves alone the groups that the other stream didn't have" (seed: Int) {
+  var rng = random.new(seed)
+  var sampler = sampler_of(2, 0, stream, edit rng)
+  north = sampler.groups[:north]
+  sampler.merge(sampler_of(2, stream.size, [:south, :east, :east], edit rng), edit rng)
+  expect sampler.groups[:north].items() == north.items()
+  expect sampler.groups[:north].items_to_skip() == north.items_to_skip()
+}
+
 test "samplers of different capacities don't merge, even if they share no group" {
   var rng = random.new(1)
   var sampler = sampler_of(2, 0, [:north], edit rng)
