@@ -136,3 +136,33 @@ test "a weighted sampler agrees with the race" (steps: Steps, seed: Int) {
     }
   }
 }
+
+type Group = a | b | c
+
+// Each list is a stream, whose entries are a group and how many of its items come in a row.
+type Streams = List<List<(Group, u8)>> where it.size <= 4 and it.all(stream => stream.size <= 6)
+
+test "a stratified sampler agrees with a race for each group" (streams: Streams, seed: Int) {
+  capacity = each(0, 1, 7, 40)
+  var rng = random.new(seed), race_rng = random.new(seed), item = 0
+  var merged = Stratified<Group, Int>.new(capacity), merged_races = Map<Group, Race>()
+  for stream in streams {
+    var sampler = Stratified<Group, Int>.new(capacity), races = Map<Group, Race>()
+    for (group, count) in stream {
+      for _ in 0..count {
+        item += 1
+        edit race = races.get_or_insert(group, Race.new(capacity))
+        expect sampler.offer(group, item, edit rng) == race.offer(item, 1.0, edit race_rng)
+      }
+    }
+
+    merged.merge(sampler, edit rng)
+    for group, race in races {
+      merged_races.get_or_insert(group, Race.new(capacity)).merge(race, edit race_rng)
+    }
+
+    expected = merged_races.map((group, race) => (group, race.items()))
+    expect merged.items().map((group, items) => (group, items)) == expected
+    expect is_in_step(rng, race_rng)
+  }
+}
