@@ -1,0 +1,98 @@
+// Takes the samplers to the ends of their ranges, where only run-time checks guard the arithmetic.
+import random
+import reservoir { Uniform, Weighted }
+import sim
+import tasks
+import ./sources { Scripted }
+
+// Random numbers that give the shortest and longest gaps, and the lowest and highest tickets.
+table Luck | bits: u64 {
+  lowest   | 0
+  middling | 0x8000_0000_0000_0000
+  highest  | 0xffff_ffff_ffff_ffff
+}
+
+type Lucks = List<Luck> where it.size > 0
+
+// A gap's unit changes near the weights that are very small and very large.
+table Extreme | weight: F64 {
+  smallest    | 5e-324
+  subnormal   | 3e-310
+  very_small  | 3e-151
+  ordinary    | 1.0
+  very_large  | 3e150
+  largest     | 1.7976931348623157e308
+}
+
+// A merge takes in a new sampler that has had two items of the weight.
+type Step = offer(Extreme) | skip(Extreme) | skip_all | merge(Extreme)
+
+test "no steps or luck break a weighted sampler" (steps: List<Step>, lucks: Lucks) {
+  capacity = each(1, 2, 5)
+  var source = Scripted { numbers: lucks.map(luck => luck.bits) }
+  var sampler = Weighted<Int>.new(capacity), offered = 0
+  for step in steps {
+    match step {
+      :offer(extreme) => {
+        was_picked = sampler.offer(offered, extreme.weight, edit source)
+        expect was_picked == sampler.items().has(offered)
+        offered += 1
+      }
+      :skip(extreme) => sampler.skip(min(extreme.weight, sampler.weight_to_skip()))
+      :skip_all => sampler.skip(sampler.weight_to_skip())
+      :merge(extreme) => {
+        var other = Weighted<Int>.new(capacity)
+        for item in offered..offered + 2 { other.offer(item, extreme.weight, edit source) }
+        sampler.merge(other, edit source)
+        offered += 2
+      }
+    }
+
+    expect Set.of(sampler.items()).size == min(capacity, offered)
+  }
+}
+
+test "no luck breaks a uniform sampler that skips as far as it can" (lucks: Lucks) {
+  capacity = each(1, 2, 5)
+  var source = Scripted { numbers: lucks.map(luck => luck.bits) }
+  var sampler = Uniform<Int>.new(capacity)
+  for picks in 1..=500 {
+    sampler.skip(sampler.items_to_skip())
+    if sampler.seen == Int.max_value() { break }
+    expect sampler.offer(sampler.seen, edit source)
+    expect Set.of(sampler.items()).size == min(capacity, picks)
+  }
+}
+
+// Returns a sampler that has room in its count for just this many more items.
+fn nearly_at_the_end(room: Int) -> Uniform<Int> {
+  var sampler = Uniform<Int>.new(0)
+  sampler.skip(Int.max_value() - room)
+  sampler
+}
+
+type Addition = offer | offer_all | merge
+
+// Adds one item to a sampler, and returns its count, or none if that panics.
+fn count_after(addition: Addition, room: Int) -> Int? {
+  tasks.isolated(() => {
+    var rng = random.new(1), sampler = nearly_at_the_end(room), other = Uniform<Int>.new(0)
+    other.offer(0, edit rng)
+    match addition {
+      :offer => { sampler.offer(0, edit rng) }
+      :offer_all => sampler.offer_all([0], edit rng)
+      :merge => sampler.merge(other, edit rng)
+    }
+
+    some(sampler.seen)
+  }) catch tasks.StopReport(_) {
+    none
+  }
+}
+
+test "a uniform sampler counts 2^63 - 1 items, and panics at the next" {
+  addition = each(Addition.all)
+  expect count_after(addition, room: 1) == Int.max_value()
+  sim.allow_panics(1)
+  expect count_after(addition, room: 0) is none
+}
