@@ -1,6 +1,6 @@
 import parallel
 import random
-import reservoir { CapacityMismatch, Uniform, Weighted }
+import reservoir { CapacityMismatch, Stratified, Uniform, Weighted }
 import ./odds
 import ./uniform
 import ./weighted
@@ -83,4 +83,27 @@ test "samplers of capacity 0 merge, and still pick nothing" {
   by_weight.merge(Weighted.new(0), edit rng)
   expect not by_count.offer(5, edit rng) and by_count.seen == 6
   expect not by_weight.offer(5, F64.max_value(), edit rng)
+}
+
+unique type Voucher { number: Int }
+
+test "every sampler merges items that can't be copied" {
+  var rng = random.new(1)
+  var by_count = Uniform<Voucher>.new(2), by_weight = Weighted<Voucher>.new(2)
+  var by_group = Stratified<Bool, Voucher>.new(2)
+  for number in 0..9 {
+    var one_by_count = Uniform<Voucher>.new(2), one_by_weight = Weighted<Voucher>.new(2)
+    var one_by_group = Stratified<Bool, Voucher>.new(2)
+    one_by_count.offer(Voucher { number }, edit rng)
+    one_by_weight.offer(Voucher { number }, F64(Int(number == 4)), edit rng)
+    one_by_group.offer(number == 4, Voucher { number }, edit rng)
+    by_count.merge(one_by_count, edit rng)
+    by_weight.merge(one_by_weight, edit rng)
+    by_group.merge(one_by_group, edit rng)
+  }
+
+  groups = by_group.items()
+  expect by_count.items().size == 2 and groups[false].size == 2
+  expect by_weight.items().map(voucher => voucher.number) == [4]
+  expect groups[true].map(voucher => voucher.number) == [4]
 }
