@@ -50,6 +50,7 @@ pub fn uniform_skip_is_offering(
   var skipped = copy sampler, offered = copy sampler
   skipped.skip(items.size)
   for at, item in items {
+    // Each item that fits in the gap only adds 1 to the count.
     invariant offered.has_skipped(sampler, at) and identical(rng, old rng)
 
     offered.offer(item, edit rng)
