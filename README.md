@@ -74,14 +74,25 @@ The streams must be separate, and the random numbers independent. **Two samplers
 For calls that return, whatever the random numbers are:
 - A sample has only items that were offered, each at most as often as it was offered. It's never over its capacity, and nothing is dropped while there's room, apart from items that weigh 0, which are never picked. That holds through merges too.
 - A uniform sample, or a group's, has exactly as many items as its capacity or its stream, whichever is less.
-- `offer` picks an item exactly when it doesn't fit in `items_to_skip()` or `weight_to_skip()`. Skipping leaves a uniform sampler just as offering those items would, and leaves a weighted sampler's items alone.
-- Offering an item to one group leaves every other group as it was.
-- Bad weights, skips and merges are refused and change nothing, and no others are refused.
+- `offer` picks an item exactly when it doesn't fit in `items_to_skip()` or `weight_to_skip()`, or in its group's `items_to_skip()`. If it says yes, the item is in the sample. If it says no, the sample has the same items as before, and no random number was used.
+- Skipping leaves a uniform sampler just as offering those items would, and skipping one item's weight does the same for a weighted sampler.
+- Offering an item to one group leaves every other group as it was, and a merge leaves alone the groups that the other sampler doesn't have.
+- Bad weights, skips and merges are refused and change nothing, and no others are refused. A `BadWeight` holds the weight that was refused.
+- A uniform or weighted sampler that's full takes no more memory, whatever is offered or merged into it. Nor does it take any, full or not, for a skip or for an item that isn't picked. This rests on Stet's model of memory.
+- Each pick gets a random ticket. The list of tickets under every sampler drops its highest to make room, keeps the lowest of both sides in a merge, and gives its items back from the lowest ticket up. Drawing the tickets is only tested.
 
-Some of these proofs are checked with Int as the item type. The code never looks inside an item.
+The proofs are checked with Int or the demo's record as the item type, and mostly with a `random.Rng`. The code never looks inside an item. The laws that a full sampler takes no more memory, and that skipping is offering, are in proved.stet, for Int and `random.Rng` alone.
 
 ## What's only tested
-- **The odds.** Chi-squared tests compare every ordered outcome of short streams with its exact probability, for each sampler, after merges, and for weights from the smallest F64 to nearly the largest. Skipping is compared with offering, seed for seed. Longer streams, up to 2^63 - 1 items, get coarser tests. The odds are only as exact as F64 arithmetic and 52 random bits a draw.
-- That the floating-point arithmetic never gives a NaN or an infinity where a number is needed. That's also checked at run time.
+- **The odds,** and so how long each gap between picks is. They're only as exact as F64 arithmetic and 52 random bits a draw.
+  - Chi-squared tests compare every ordered outcome of short streams with its exact probability, for each sampler, after merges, and for weights from the smallest F64 to nearly the largest. Longer streams, up to 2^63 - 1 items, get coarser tests.
+  - Those can miss a bias of about 1%. So each sampler also goes through generated steps beside a slow, plain one that gets the same random numbers, at capacities up to 350 (40 for groups). The samples have to be the same, and the uniform and weighted samplers' gaps have to agree to one part in a billion. That also checks how many random numbers a pick takes.
+  - Skipping the total weight of several items is compared with offering them, seed for seed.
+- **The rest of memory use:** that a sampler which is filling up takes memory by its size and not by its capacity, and that a stratified one's memory follows each group's sample. Tests count the bytes allocated, and a script runs streams of 20 million items under a memory limit.
 
-Memory use was measured by hand, and stays level as a stream grows.
+## What's checked at run time
+These panic if they fail. Tests try them with extreme weights and random numbers.
+- The floating-point arithmetic never gives a NaN or an infinity where a number is needed, or a negative gap.
+- A uniform sampler's count, or a group's, stays within 2^63 - 1. Only the uniform one's is tested.
+
+The times under Cost were measured by hand, and nothing checks them.
