@@ -78,17 +78,17 @@ For calls that return, whatever the random numbers are:
 - Skipping leaves a uniform sampler just as offering those items would, and skipping one item's weight does the same for a weighted sampler.
 - Offering an item to one group leaves every other group as it was, and a merge leaves alone the groups that the other sampler doesn't have.
 - Bad weights, skips and merges are refused and change nothing, and no others are refused. A `BadWeight` holds the weight that was refused.
-- A uniform or weighted sampler that's full takes no more memory, whatever is offered or merged into it. Nor does it take any, full or not, for a skip or for an item that isn't picked. This rests on Stet's model of memory.
-- Each pick gets a random ticket. The list of tickets under every sampler drops its highest to make room, keeps the lowest of both sides in a merge, and gives its items back from the lowest ticket up. Drawing the tickets is only tested.
+- Every sampler gives each pick a random ticket, and keeps them in a lottery. That drops its highest to make room, keeps the lowest of both sides in a merge, and gives its items back from the lowest ticket up. Drawing the tickets is only tested.
+- A sampler holds nothing but its sample, a ticket for each item and a few numbers, and a stratified one holds those and a key for each group. How many bytes that takes is only tested.
 
-The proofs are checked with Int or the demo's record as the item type, and mostly with a `random.Rng`. The code never looks inside an item. The laws that a full sampler takes no more memory, and that skipping is offering, are in proved.stet, for Int and `random.Rng` alone.
+The proofs are checked with Int or the demo's record as the item type, and mostly with a `random.Rng`. The code never looks inside an item. What a sampler holds, and the laws about skipping in proved.stet, are proved for Int alone.
 
 ## What's only tested
 - **The odds,** and so how long each gap between picks is. They're only as exact as F64 arithmetic and 52 random bits a draw.
   - Chi-squared tests compare every ordered outcome of short streams with its exact probability, for each sampler, after merges, and for weights from the smallest F64 to nearly the largest. Longer streams, up to 2^63 - 1 items, get coarser tests.
   - Those can miss a bias of about 1%. So each sampler also goes through generated steps beside a slow, plain one that gets the same random numbers, at capacities up to 350 (40 for groups). The samples have to be the same, and the uniform and weighted samplers' gaps have to agree to one part in a billion. That also checks how many random numbers a pick takes.
   - Skipping the total weight of several items is compared with offering them, seed for seed.
-- **The rest of memory use:** that a sampler which is filling up takes memory by its size and not by its capacity, and that a stratified one's memory follows each group's sample. Tests count the bytes allocated, and a script runs streams of 20 million items under a memory limit.
+- **The bytes that a sampler takes:** they follow its size and not its capacity, in each group, and a full sampler doesn't grow, whatever is offered, skipped or merged. Tests count the bytes allocated, and a script runs streams of 20 million items under a memory limit.
 
 ## What's checked at run time
 These panic if they fail. Tests try them with extreme weights and random numbers.

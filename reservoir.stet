@@ -8,7 +8,6 @@ pub module
 
 part uniform, weighted, stratified
 
-import cost
 import random
 import ./core/gap { Gap, Weight }
 import ./core/lottery { Lottery, keeps }

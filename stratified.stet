@@ -10,6 +10,13 @@ pub type Stratified<K: Key + Owned + Copy, T: Owned> {
   claim every _, sampler in @groups { sampler.capacity() == @capacity }
   claim every _, sampler in @groups { sampler.seen > 0 }
 
+// It holds nothing but its capacity and each group's sampler, however long the stream is.
+claim every a: Stratified<Int, Int> {
+  every b: Stratified<Int, Int> {
+    if a.capacity == b.capacity and identical(a.groups, b.groups) { identical(a, b) }
+  }
+}
+
 // Returns an empty sampler that will keep up to `capacity` items of each group.
 pub fn Stratified.new(capacity: Size) -> Stratified<K, T> {
   claim result.capacity_per_group() == capacity and result.groups.is_empty()

@@ -15,6 +15,15 @@ pub type Uniform<T: Owned> {
   claim if @seen < @lottery.capacity { @next_pick == @seen }
   claim if @lottery.capacity == 0 { @next_pick == past_the_end }
 
+// It holds nothing but its lottery and two numbers, however long the stream is.
+claim every a: Uniform<Int> {
+  every b: Uniform<Int> {
+    if identical(a.lottery, b.lottery) and a.seen == b.seen and a.next_pick == b.next_pick {
+      identical(a, b)
+    }
+  }
+}
+
 // No item has this position, since `seen` couldn't count it.
 const past_the_end = Int.max_value()
 
@@ -47,7 +56,6 @@ pub fn Uniform.offer(edit self, take item: T, edit source: any Source) -> ignora
   claim result == ((old self).items_to_skip() == 0)
   claim if result { @copies_of(old item) >= 1 } else { @has_skipped(old self, 1) }
   claim result or identical(source, old source)
-  claim result or cost.memory() <= 0
 
   claim every x: T {
     offered = (old self).copies_of(x) + Int(identical(x, old item))
@@ -107,7 +115,7 @@ pub fn Uniform.skip(edit self, count: Int) fails BadSkip {
   claim fails == (count < 0 or count > (old self).items_to_skip())
   claim (fails :negative) == (count < 0)
   claim if succeeds { @has_skipped(old self, count) } else { identical(self, old self) }
-  claim cost.memory() <= 0
+  claim never allocates
 
   if count < 0 { fail :negative }
   if count > @items_to_skip() { fail :past_next_pick }

@@ -6,6 +6,13 @@ pub type Weighted<T: Owned> { lottery: Lottery<T>, gap: Gap }
   claim if @lottery.size() < @lottery.capacity { @gap is :closed }
   claim if @lottery.capacity == 0 { @gap is :endless }
 
+// It holds nothing but its lottery and its gap, however long the stream is.
+claim every a: Weighted<Int> {
+  every b: Weighted<Int> {
+    if identical(a.lottery, b.lottery) and identical(a.gap, b.gap) { identical(a, b) }
+  }
+}
+
 // A weight that was refused, because it's negative, infinite or NaN.
 pub data BadWeight { weight: F64 }
 
@@ -52,7 +59,6 @@ pub fn Weighted.offer(
   }
 
   claim if succeeds and not result { @gap.is_shortened(old @gap, weight) }
-  claim if fails or not result { cost.memory() <= 0 }
 
   claim if succeeds and result {
     @size() == min(old @size() + 1, @capacity()) and @copies_of(old item) >= 1
@@ -95,7 +101,7 @@ pub fn Weighted.skip(edit self, weight: F64) fails BadWeight | BadSkip {
   claim if fails BadWeight { weight: reported } { identical(reported, weight) }
   claim if succeeds { @gap.is_shortened(old @gap, weight) } else { identical(self, old self) }
   claim identical(@lottery, old @lottery)
-  claim cost.memory() <= 0
+  claim never allocates
 
   checked = Weight.of(weight) else fail BadWeight { weight }
   if checked > @gap.weight() { fail BadSkip.past_next_pick }

@@ -9,6 +9,14 @@ pub type Gap = closed | endless | drawn(Scaled)
 // The unit is a power of two, so scaling is exact, and it's 1 for ordinary weights.
 pub type Scaled { length: Weight, unit: Weight } where unit > 0.0
 
+// A gap holds nothing but two numbers, however much has gone by.
+claim every gap: Gap {
+  match gap {
+    :closed | :endless => true
+    :drawn(scaled) => identical(scaled, Scaled { length: scaled.length, unit: scaled.unit })
+  }
+}
+
 // Weights are between 2^-1074 and 2^1024, so this brings any gap well inside that range.
 const scaling_exponent = 500
 

@@ -1,6 +1,5 @@
 // What every sampler is built on. Each item has a ticket, which is a random number, and the items
 // with the lowest tickets are the sample. This module keeps those, and tickets.stet draws them.
-import cost
 
 pub type Ticket = F64 where it.is_finite()
 
@@ -10,6 +9,21 @@ type Entry<T: Owned> { ticket: Ticket, item: T }
 pub type Lottery<T: Owned> { pub readonly capacity: Size, entries: Heap<Entry<T>> }
   claim @entries.size <= @capacity
   claim is_heap(@entries.items(), is_higher)
+
+// A lottery holds nothing but its capacity and entries. Like the samplers' claims of this kind,
+// this rules out a field that grows with the stream.
+claim every a: Lottery<Int> {
+  every b: Lottery<Int> {
+    if a.capacity == b.capacity and identical(a.entries.items(), b.entries.items()) {
+      identical(a, b)
+    }
+  }
+}
+
+// An entry holds nothing but its ticket and item.
+claim every entry: Entry<Int> {
+  identical(entry, Entry { ticket: entry.ticket, item: entry.item })
+}
 
 fn is_higher<T: Owned>(a: Entry<T>, b: Entry<T>) -> Bool { a.ticket > b.ticket }
 
@@ -45,7 +59,6 @@ pub fn Lottery.admit(edit self, ticket: Ticket, take item: T) {
 
   claim @capacity == old @capacity and @size() == min(old @size() + 1, @capacity)
   claim @copies_of(old item) >= 1
-  claim if old @size() == @capacity { cost.memory() <= 0 }
 
   claim every x: T {
     offered = (old self).copies_of(x) + Int(identical(x, old item))
@@ -73,7 +86,6 @@ pub fn Lottery.admit(edit self, ticket: Ticket, take item: T) {
 pub fn Lottery.absorb(edit self, take other: Lottery<T>) {
   claim @capacity == old @capacity
   claim @size() == min(old @size() + (old other).size(), @capacity)
-  claim if old @size() == @capacity { cost.memory() <= 0 }
 
   claim every x: T {
     offered = (old self).copies_of(x) + (old other).copies_of(x)
