@@ -88,6 +88,13 @@ test "each third of the longest streams is equally likely" {
   })
 }
 
+test "two items of a very long stream are as likely to be an odd distance apart as an even one" {
+  expect odds.fit(odds.of_uniform_draws(2, 1), (edit rng) => {
+    items = by_skipping(2, 0, 1 << 60, edit rng).items()
+    [(items[0] - items[1]).abs() % 2]
+  })
+}
+
 test "a bad skip is refused, and changes nothing" {
   var rng = random.new(1)
   var sampler = sampler_of(2, 0, 100, edit rng)
