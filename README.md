@@ -85,7 +85,7 @@ The proofs are checked with Int or the demo's record as the item type, and mostl
 
 ## What's only tested
 - **The odds,** and so how long each gap between picks is. They're only as exact as F64 arithmetic and 52 random bits a draw.
-  - Chi-squared tests compare every ordered outcome of short streams with its exact probability, for each sampler, after merges, and for weights from the smallest F64 to nearly the largest. Longer streams, up to 2^63 - 1 items, get coarser tests.
+  - Chi-squared tests compare every ordered outcome of short streams with its exact probability, for each sampler, after merges, and for weights from the smallest F64 to nearly the largest. Longer streams, up to 2^63 - 1 items, get coarser tests, and one that each bit of a uniform sample's positions is fair.
   - Those can miss a bias of about 1%. So each sampler also goes through generated steps beside a slow, plain one that gets the same random numbers, at capacities up to 350 (40 for groups). The samples have to be the same, and the uniform and weighted samplers' gaps have to agree to one part in a billion. That also checks how many random numbers a pick takes.
   - Skipping the total weight of several items is compared with offering them, seed for seed.
 - **The bytes that a sampler takes:** they follow its size and not its capacity, in each group, and a full sampler doesn't grow, whatever is offered, skipped or merged. Tests count the bytes allocated, and a script runs streams of 20 million items under a memory limit.

@@ -166,10 +166,8 @@ fn draw_next_pick<T: Owned>(lottery: Lottery<T>, seen: Int, edit source: any Sou
   if lottery.capacity == 0 { return past_the_end }
   if lottery.size() < lottery.capacity { return seen }
 
-  // Each item weighs 1, so the gap's whole part is a number of items.
-  gap = tickets.draw_log_gap(lottery.cutoff(), source.next_bits()).exp2()
-  count = gap.to_int(0, past_the_end - seen) else return past_the_end
-  seen + count
+  count = tickets.draw_count(lottery.cutoff(), source.next_bits()) else return past_the_end
+  seen.checked_add(count) else past_the_end
 }
 
 // Whether `count` items have gone by since `before`, and nothing else has changed.

@@ -5,6 +5,18 @@ test "a fraction is never 0 or 1" {
   expect fraction(all_ones) == 1.0 - F64.epsilon() / 2.0
 }
 
+test "the spare bits are the last bits of a count that's too long for an F64, and of no other" {
+  half: u64 = 1 << 63
+  spare = each(1, 0xabc, 0xfff)
+
+  // The median count is 2^-cutoff * ln(2).
+  expect draw_count(-10.0, half + u64(spare)) == 709
+  expect draw_count(-53.0, half + u64(spare)) == draw_count(-53.0, half)
+  cutoff = each(-54.0, -63.0)
+  expect draw_count(cutoff, half + u64(spare)) == draw_count(cutoff, half).map(n => n + spare)
+  expect draw_count(-64.0, half + u64(spare)) is none
+}
+
 test "a ticket is finite and under the cutoff, for the most extreme weights and bits" {
   cutoff = each(-1300.0, -52.0, 0.0, 1100.0, F64.infinity())
   ticket = draw_under(cutoff, each(5e-324, 1.0, F64.max_value()), each(0, all_ones))
