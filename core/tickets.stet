@@ -16,7 +16,9 @@ pub fn draw_log_gap(cutoff: F64, bits: u64) -> F64 { (-fraction(bits).ln()).log2
 
 // Returns how many items go by in such a gap if each weighs 1, or none if an Int can't hold that.
 pub fn draw_count(cutoff: F64, bits: u64) -> Int? {
-  count = try draw_log_gap(cutoff, bits).exp2().to_int(low: 0)
+  gap = draw_log_gap(cutoff, bits).exp2()
+  if gap >= 1.0.ldexp(63) { return none }
+  count = gap.to_int(low: 0) else panic("a gap is a number, and isn't negative")
   if count < 1 << 53 { return count }
 
   // An F64 this large is always even, and may be a multiple of 1024, so its last bits are drawn

@@ -1,3 +1,6 @@
+import sim
+import tasks
+
 const all_ones: u64 = 0xffff_ffff_ffff_ffff
 
 test "a fraction is never 0 or 1" {
@@ -15,6 +18,12 @@ test "the spare bits are the last bits of a count that's too long for an F64, an
   cutoff = each(-54.0, -63.0)
   expect draw_count(cutoff, half + u64(spare)) == draw_count(cutoff, half).map(n => n + spare)
   expect draw_count(-64.0, half + u64(spare)) is none
+}
+
+test "an infinite gap is too long to count, but a NaN is a bug" {
+  expect draw_count(-2000.0, each(0, all_ones)) is none
+  sim.allow_panics(1)
+  expect tasks.isolated(() => draw_count(F64.nan(), 0)) fails tasks.StopReport { .. }
 }
 
 test "a ticket is finite and under the cutoff, for the most extreme weights and bits" {
