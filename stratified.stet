@@ -59,7 +59,8 @@ pub fn Stratified.offer(
 }
 
 // Takes in a sampler of a separate stream, group by group, as if this one had been offered both
-// streams. The two must have had independent random numbers, and not the same seed.
+// streams. The two must have had independent random numbers, and `source` mustn't repeat any of
+// them.
 pub fn Stratified.merge(edit self, take other: Stratified<K, T>, edit source: any Source)
     fails CapacityMismatch {
   claim fails == (old @capacity != old other.capacity)

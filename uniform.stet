@@ -123,7 +123,8 @@ pub fn Uniform.skip(edit self, count: Int) fails BadSkip {
 }
 
 // Takes in a sampler of a separate stream, as if this one had been offered both streams. It can
-// then go on sampling. The two must have had independent random numbers, and not the same seed.
+// then go on sampling. The two must have had independent random numbers, and `source` mustn't
+// repeat any of them.
 pub fn Uniform.merge(edit self, take other: Uniform<T>, edit source: any Source)
     fails CapacityMismatch {
   require other.seen <= Int.max_value() - @seen

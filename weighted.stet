@@ -109,7 +109,8 @@ pub fn Weighted.skip(edit self, weight: F64) fails BadWeight | BadSkip {
 }
 
 // Takes in a sampler of a separate stream, as if this one had been offered both streams. It can
-// then go on sampling. The two must have had independent random numbers, and not the same seed.
+// then go on sampling. The two must have had independent random numbers, and `source` mustn't
+// repeat any of them.
 pub fn Weighted.merge(edit self, take other: Weighted<T>, edit source: any Source)
     fails CapacityMismatch {
   spec total = old @size() + (old other).size()

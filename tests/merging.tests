@@ -56,6 +56,18 @@ test "samplers that were filled at the same time on several cores merge" {
   expect Set.of(merged.items().map(item => item / 1000)) == Set.of([0, 1, 2, 3])
 }
 
+test "workers that are seeded as the README says have the odds of one that saw it all" {
+  expect odds.fit(odds.of_uniform_draws(4, 1), (edit seeds) => {
+    seed = seeds.next()
+    var first_rng = random.stream(seed, 0), second_rng = random.stream(seed, 1)
+    var rng = random.stream(seed, 2)
+    var merged = uniform.sampler_of(1, 0, 1, edit first_rng)
+    merged.merge(uniform.sampler_of(1, 1, 2, edit second_rng), edit rng)
+    for item in 2..4 { merged.offer(item, edit rng) }
+    merged.items()
+  })
+}
+
 test "samplers of different capacities don't merge" {
   var rng = random.new(1)
   var by_count = uniform.sampler_of(2, 0, 9, edit rng)
