@@ -36,7 +36,7 @@ fn main() {
 - **Random numbers** come from a `random.Rng`, or from any type of yours that has a line for the `Source` trait, whose one method returns 64 random bits.
 - **Weights** can be any finite F64 from 0 up. A negative, infinite or NaN one fails with `BadWeight`. An item that weighs 0 is never picked, even if there's room.
 - **Cost.** An item that isn't picked takes a nanosecond or a few, plus a Map lookup if it's stratified, and no random numbers. A pick takes at most two random numbers and O(log capacity) time. Memory follows the sample, and a stratified sampler keeps one for every group that it has seen.
-- **Length.** A uniform sampler counts up to 2^63 - 1 items, and panics if it's offered or merged past that.
+- **Length.** A uniform sampler, or a group's, counts up to 2^63 - 1 items, and panics if it's offered or merged past that.
 
 ## Skipping
 If items are costly to read or build, pass over those that won't be picked. `skip` fails with `BadSkip` if you'd pass the next pick.
@@ -93,6 +93,6 @@ The proofs are checked with Int or the demo's record as the item type, and mostl
 ## What's checked at run time
 These panic if they fail. Tests try them with extreme weights and random numbers.
 - The floating-point arithmetic never gives a NaN or an infinity where a number is needed, or a negative gap.
-- A uniform sampler's count, or a group's, stays within 2^63 - 1. Only the uniform one's is tested.
+- A uniform sampler's count, or a group's, stays within 2^63 - 1.
 
 The times under Cost were measured by hand, and nothing checks them.

@@ -1,6 +1,6 @@
 // Takes the samplers to the ends of their ranges, where only run-time checks guard the arithmetic.
 import random
-import reservoir { Uniform, Weighted }
+import reservoir { Stratified, Uniform, Weighted }
 import sim
 import tasks
 import ./sources { Scripted }
@@ -95,4 +95,33 @@ test "a uniform sampler counts 2^63 - 1 items, and panics at the next" {
   expect count_after(addition, room: 1) == Int.max_value()
   sim.allow_panics(1)
   expect count_after(addition, room: 0) is none
+}
+
+// Returns a sampler whose only group has had 2^doublings - 1 items. It has no skip, so it's merged
+// with copies of itself, which spoils the odds but not the count.
+fn doubled(doublings: Int, edit rng: random.Rng) -> Stratified<Bool, Int> {
+  var sampler = Stratified<Bool, Int>.new(2)
+  for item in 0..doublings {
+    sampler.merge(copy sampler, edit rng)
+    sampler.offer(true, item, edit rng)
+  }
+
+  sampler
+}
+
+test "a group counts 2^63 - 1 items, and panics at the next" {
+  var rng = random.new(1)
+  longest = doubled(63, edit rng)
+  expect longest.seen(true) == Int.max_value() and longest.items()[true].size == 2
+
+  by_merging = each(false, true)
+  sim.allow_panics(1)
+  expect tasks.isolated(() => {
+    var own_rng = random.new(2), sampler = copy longest
+    if by_merging {
+      sampler.merge(doubled(1, edit own_rng), edit own_rng)
+    } else {
+      _ = sampler.offer(true, 0, edit own_rng)
+    }
+  }) fails tasks.StopReport { .. }
 }
