@@ -85,6 +85,12 @@ pub fn Stratified.merge(edit self, take other: Stratified<K, T>, edit source: an
     }
   }
 
+  claim if succeeds {
+    every group: K {
+      not (old other.groups).has(group) or @has_lowest_of(old self, old other, group)
+    }
+  }
+
   check_capacities(@capacity, other.capacity)
   arrivals = (take other.groups).into_list()
   for at, (group, sampler) in take arrivals {
@@ -94,7 +100,11 @@ pub fn Stratified.merge(edit self, take other: Stratified<K, T>, edit source: an
     }
 
     invariant every key: K {
-      (old other.groups).has(key) or identical(@groups.get(key), (old @groups).get(key))
+      if is_among_first(old other.groups, at, key) {
+        @has_lowest_of(old self, old other, key)
+      } else {
+        identical(@groups.get(key), (old @groups).get(key))
+      }
     }
 
     invariant every key: K {
@@ -120,6 +130,7 @@ fn Stratified.merge_group(edit self, group: K, take sampler: Uniform<T>, edit so
 
   claim succeeds and @capacity == old @capacity
   claim @seen(group) == (old self).seen(group) + old sampler.seen
+  claim @lottery_of(group).has_lowest_of((old self).lottery_of(group), old sampler.lottery)
   claim every other: K {
     other == group or identical(@groups.get(other), (old @groups).get(other))
   }
@@ -142,6 +153,8 @@ pub fn Stratified.items(take self) -> Map<K, List<T>> {
     }
   }
 
+  claim every group, items in result { (old self).lottery_of(group).lists(items) }
+
   groups = (take @groups).into_list()
   var samples = Map<K, List<T>>()
   for at, (group, sampler) in take groups {
@@ -151,6 +164,8 @@ pub fn Stratified.items(take self) -> Map<K, List<T>> {
         items.count(item => identical(item, x)) == (old self).copies_of(key, x)
       }
     }
+
+    invariant every key, items in samples { (old self).lottery_of(key).lists(items) }
 
     _ = samples.put(group, sampler.items())
   }
@@ -166,6 +181,16 @@ pub spec fn Stratified.copies_of(self, group: K, x: T) -> Int {
 // Whether a group's next item will be picked.
 pub spec fn Stratified.picks_next(self, group: K) -> Bool {
   if @groups.get(group) is some(sampler) { sampler.items_to_skip() == 0 } else { @capacity > 0 }
+}
+
+// A group's lottery, which is empty if the group hasn't had an item.
+spec fn Stratified.lottery_of(self, group: K) -> Lottery<T> {
+  if @groups.get(group) is some(sampler) { sampler.lottery } else { Lottery.new(@capacity) }
+}
+
+// Whether a group has the lowest tickets that it had in two samplers.
+spec fn Stratified.has_lowest_of(self, a: Stratified<K, T>, b: Stratified<K, T>, group: K) -> Bool {
+  @lottery_of(group).has_lowest_of(a.lottery_of(group), b.lottery_of(group))
 }
 
 spec fn is_among_first<K: Key, V>(map: Map<K, V>, count: Int, key: K) -> Bool {

@@ -142,6 +142,8 @@ pub fn Uniform.merge(edit self, take other: Uniform<T>, edit source: any Source)
     }
   }
 
+  claim if succeeds { @lottery.has_lowest_of(old @lottery, old other.lottery) }
+
   check_capacities(@capacity(), other.capacity())
   @seen += other.seen
   @lottery.absorb(take other.lottery)
@@ -153,7 +155,7 @@ pub fn Uniform.merge(edit self, take other: Uniform<T>, edit source: any Source)
 // Returns the sample in random order, so its first few items are a uniform sample too. If you go on
 // using the sampler, the items are copied, and otherwise they're moved.
 pub fn Uniform.items(take self) -> List<T> {
-  claim result.size == (old self).size()
+  claim result.size == (old self).size() and (old @lottery).lists(result)
   claim every x: T {
     result.count(item => identical(item, x)) == (old self).copies_of(x)
   }

@@ -128,6 +128,8 @@ pub fn Weighted.merge(edit self, take other: Weighted<T>, edit source: any Sourc
     }
   }
 
+  claim if succeeds { @lottery.has_lowest_of(old @lottery, old other.lottery) }
+
   check_capacities(@capacity(), other.capacity())
   @lottery.absorb(take other.lottery)
 
@@ -138,7 +140,7 @@ pub fn Weighted.merge(edit self, take other: Weighted<T>, edit source: any Sourc
 // Returns the sample in the order of the draws, so its first few items are a weighted sample too.
 // If you go on using the sampler, the items are copied, and otherwise they're moved.
 pub fn Weighted.items(take self) -> List<T> {
-  claim result.size == (old self).size()
+  claim result.size == (old self).size() and (old @lottery).lists(result)
   claim every x: T {
     result.count(item => identical(item, x)) == (old self).copies_of(x)
   }

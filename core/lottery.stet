@@ -92,14 +92,7 @@ pub fn Lottery.absorb(edit self, take other: Lottery<T>) {
     keeps(@copies_of(x), offered, has_room: old @size() + (old other).size() <= @capacity)
   }
 
-  // A ticket is only lost if lower or equal ones fill the lottery.
-  claim every bound: Ticket {
-    offered = (old self).count_under(bound) + (old other).count_under(bound)
-    @count_under(bound) == min(offered, @capacity)
-  }
-
-  // Each item keeps its own ticket.
-  claim every entry in @entries.items() { (old self).has(entry) or (old other).has(entry) }
+  claim @has_lowest_of(old self, old other)
 
   arrivals = (take other.entries).into_list()
   spec entries = arrivals
@@ -127,7 +120,7 @@ pub fn Lottery.into_items(take self) -> List<T> {
     result.count(item => identical(item, x)) == (old self).copies_of(x)
   }
 
-  claim any order: List<Entry<T>> { (old self).ranks(order, result) }
+  claim (old self).lists(result)
 
   var entries = (take @entries).into_list()
   entries.sort_by(entry => entry.ticket)
@@ -151,6 +144,19 @@ pub spec fn Lottery.copies_of(self, x: T) -> Int {
 // How many of the tickets are under a bound. Knowing that for every bound is knowing the tickets.
 pub spec fn Lottery.count_under(self, bound: F64) -> Int {
   @entries.items().count(entry => entry.ticket < bound)
+}
+
+// Whether this has the lowest tickets of two lotteries. A ticket is only lost if lower or equal
+// ones fill the lottery, and each item keeps its own ticket.
+pub spec fn Lottery.has_lowest_of(self, a: Lottery<T>, b: Lottery<T>) -> Bool {
+  (every entry in @entries.items() { a.has(entry) or b.has(entry) }) and every bound: Ticket {
+    @count_under(bound) == min(a.count_under(bound) + b.count_under(bound), @capacity)
+  }
+}
+
+// Whether these are the items, from the lowest ticket to the highest.
+pub spec fn Lottery.lists(self, items: [T]) -> Bool {
+  any order: List<Entry<T>> { @ranks(order, items) }
 }
 
 // Whether `order` has the entries from the lowest ticket to the highest, and these are its items.
