@@ -78,7 +78,7 @@ For calls that return, whatever the random numbers are:
 - Skipping leaves a uniform sampler just as offering those items would, and skipping one item's weight does the same for a weighted sampler.
 - Offering an item to one group leaves every other group as it was, and a merge leaves alone the groups that the other sampler doesn't have.
 - Bad weights, skips and merges are refused and change nothing, and no others are refused. A `BadWeight` holds the weight that was refused.
-- Every sampler gives each pick a random ticket, and keeps them in a lottery. That drops its highest to make room, keeps the lowest of both sides in a merge, and gives its items back from the lowest ticket up. Drawing the tickets is only tested.
+- Every sampler gives each pick a random ticket, and keeps them in a lottery, or one for each group. `offer` drops the highest ticket to make room, `merge` keeps the lowest of both sides, and `items` goes from the lowest ticket up. Drawing the tickets is only tested, and so is that `offer_all` picks just what `offer` would.
 - A sampler holds nothing but its sample, a ticket for each item and a few numbers, and a stratified one holds those and a key for each group. How many bytes that takes is only tested.
 
 The proofs are checked with Int or the demo's record as the item type, and mostly with a `random.Rng`. The code never looks inside an item. What a sampler holds, and the laws about skipping in proved.stet, are proved for Int alone.

@@ -10,7 +10,7 @@ part uniform, weighted, stratified
 
 import random
 import ./core/gap { Gap, Weight }
-import ./core/lottery { Lottery, keeps }
+import ./core/lottery { Lottery, Ticket, keeps }
 import ./core/tickets
 
 // Where a sampler gets its random numbers. A `random.Rng` is one, and so is any type of your own

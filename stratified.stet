@@ -55,6 +55,14 @@ pub fn Stratified.offer(
     keeps(@copies_of(group, x), offered, has_room: @seen(group) <= @capacity)
   }
 
+  claim if result {
+    any ticket: Ticket {
+      @lottery_of(group).has_admitted((old self).lottery_of(group), ticket, old item)
+    }
+  } else {
+    identical(@lottery_of(group), (old self).lottery_of(group))
+  }
+
   @groups.get_or_insert(group, Uniform.new(@capacity)).offer(item, edit source)
 }
 

@@ -62,6 +62,10 @@ pub fn Uniform.offer(edit self, take item: T, edit source: any Source) -> ignora
     keeps(@copies_of(x), offered, has_room: @seen <= @capacity())
   }
 
+  claim if result {
+    any ticket: Ticket { @lottery.has_admitted(old @lottery, ticket, old item) }
+  }
+
   @seen += 1
   if @seen <= @next_pick { return false }
   @lottery.admit(tickets.draw_under(@lottery.cutoff(), 1.0, source.next_bits()), item)

@@ -71,6 +71,10 @@ pub fn Weighted.offer(
     }
   }
 
+  claim if succeeds and result {
+    any ticket: Ticket { @lottery.has_admitted(old @lottery, ticket, old item) }
+  }
+
   checked = Weight.of(weight) else fail BadWeight { weight }
   if checked <= @gap.weight() {
     @gap.shorten(checked)

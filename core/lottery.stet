@@ -65,15 +65,7 @@ pub fn Lottery.admit(edit self, ticket: Ticket, take item: T) {
     keeps(@copies_of(x), offered, has_room: old @size() < @capacity)
   }
 
-  // The new entry is added, and one at the cutoff is dropped if there was no room.
-  claim every bound: Ticket {
-    dropped = Int(old @size() == @capacity and (old self).cutoff() < bound)
-    @count_under(bound) == (old self).count_under(bound) + Int(ticket < bound) - dropped
-  }
-
-  claim every entry in @entries.items() {
-    (old self).has(entry) or (identical(entry.ticket, ticket) and identical(entry.item, old item))
-  }
+  claim @has_admitted(old self, ticket, old item)
 
   if @entries.size < @capacity {
     @entries.push(Entry { ticket, item }, is_higher)
@@ -144,6 +136,18 @@ pub spec fn Lottery.copies_of(self, x: T) -> Int {
 // How many of the tickets are under a bound. Knowing that for every bound is knowing the tickets.
 pub spec fn Lottery.count_under(self, bound: F64) -> Int {
   @entries.items().count(entry => entry.ticket < bound)
+}
+
+// Whether this is `before` with one more entry, and without one at its cutoff if it had no room.
+pub spec fn Lottery.has_admitted(self, before: Lottery<T>, ticket: Ticket, item: T) -> Bool {
+  has_no_others = every entry in @entries.items() {
+    before.has(entry) or (identical(entry.ticket, ticket) and identical(entry.item, item))
+  }
+
+  has_no_others and every bound: Ticket {
+    dropped = Int(before.size() == @capacity and before.cutoff() < bound)
+    @count_under(bound) == before.count_under(bound) + Int(ticket < bound) - dropped
+  }
 }
 
 // Whether this has the lowest tickets of two lotteries. A ticket is only lost if lower or equal
