@@ -3,6 +3,8 @@
 ## Open questions about the spec
 - Is a stratified sample uniform within each group, with one capacity for all groups? We assume so. For weights, or a capacity for each group, a caller can keep a Map of samplers.
 - Does "separately gathered" include other machines? We assume not. Samplers merge within one program, and have no saved form.
+- Should a merge refuse samplers that had the same seed? We assume not, since the spec asks for independent ones. It could look for equal tickets, but that would miss some, and would now and then refuse large samples that are independent.
+- Is a merge past 2^63 - 1 items a bad merge, to be refused under rule 6? We assume that it's the caller's mistake, so it panics. Refusing it would give every merge of uniform or stratified samplers a second failure to handle.
 
 ## Rules that must always hold
 1. In a uniform sample, no set of items is likelier than another of the same size.

@@ -35,7 +35,7 @@ fn main() {
 
 - **Random numbers** come from a `random.Rng`, or from any type of yours that has a line for the `Source` trait, whose one method returns 64 random bits.
 - **Weights** can be any finite F64 from 0 up. A negative, infinite or NaN one fails with `BadWeight`. An item that weighs 0 is never picked, even if there's room.
-- **Cost.** An item that isn't picked takes a nanosecond or a few, plus a Map lookup if it's stratified, and no random numbers. A pick takes at most two random numbers and O(log capacity) time. Memory follows the sample, and a stratified sampler keeps one for every group that it has seen.
+- **Cost.** An item that isn't picked takes a nanosecond or a few, plus a Map lookup if it's stratified, and no random numbers. But if you go on using an item, `offer` is given a copy even when it isn't picked, so for large items use `offer_all` or skip. A pick takes at most two random numbers and O(log capacity) time. Memory follows the sample, and a stratified sampler keeps one for every group that it has seen.
 - **Length.** A uniform sampler, or a group's, counts up to 2^63 - 1 items, and panics if it's offered or merged past that.
 
 ## Skipping
