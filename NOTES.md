@@ -1,10 +1,8 @@
 # Notes
 
 ## Open questions about the spec
-- Is a stratified sample uniform within each group, with one capacity for all groups? We assume so. For weights, or a capacity for each group, a caller can keep a Map of samplers.
-- Does "separately gathered" include other machines? We assume not. Samplers merge within one program, and have no saved form.
-- Should a merge refuse samplers that had the same seed? We assume not, since the spec asks for independent ones. It could look for equal tickets, but that would miss some, and would now and then refuse large samples that are independent.
-- Is a merge past 2^63 - 1 items a bad merge, to be refused under rule 6? We assume that it's the caller's mistake, so it panics. Refusing it would give every merge of uniform or stratified samplers a second failure to handle.
+- Does "plain records" include a type that contains itself, such as a tree? We assume not, so saving one is a compile error. Allowing it would give every `save` a failure to handle, for items that are nested too deeply to read back.
+- How exactly must an impossible sampler be spotted? We refuse any ticket or gap that's beyond what the most extreme weights and luck can give, with a margin for rounding. We don't work out whether this very count of items could have led to it.
 
 ## Rules that must always hold
 1. In a uniform sample, no set of items is likelier than another of the same size.
@@ -12,8 +10,16 @@
 3. My sample has only items that I offered, each at most as often as I offered it. It's never over its capacity, and nothing is dropped while there's room.
 4. Skipping ahead, or merging samplers of separate streams, doesn't change the odds.
 5. What happens in one group never changes another group's sample.
-6. A bad weight, skip or merge is refused, and leaves my sampler as it was.
-7. Memory follows the sample's size, in each group, however long the stream is.
+6. A bad weight, skip or merge is refused, and leaves my sampler as it was, in every group. A merge that would take any count past 2^63 - 1 is a bad one.
+7. Memory follows the sample's size, in each group, however long the stream is. So does the size of a save.
+8. Saving and restoring, at any point and however often, never changes my sample or what it picks next.
+9. No bytes can crash my program: I get a refusal, or a sampler that's as safe to use as any other. Restoring takes time and memory that follow the bytes' length.
+10. Later releases go on reading today's saves.
 
 ## Other rules
 - A weight of -0 counts as 0.
+- A stratified sample is uniform in each group, with one capacity for all groups.
+- A refused merge takes no random numbers. If the capacities differ and a count would overflow too, it's refused for its capacity.
+- If there are several reasons to refuse a save, the first of these is given: a bad length or checksum, an unknown version, another kind, an impossible sampler, the wrong types.
+- A save of a known version that names no known kind is damaged.
+- If two keys were saved differently but are equal as the type asked for, that counts as the wrong type, and not as one group twice.
