@@ -36,7 +36,7 @@ fn main() {
 - **Random numbers** come from a `random.Rng`, or from any type of yours that has a line for the `Source` trait, whose one method returns 64 random bits.
 - **Weights** can be any finite F64 from 0 up. A negative, infinite or NaN one fails with `BadWeight`. An item that weighs 0 is never picked, even if there's room.
 - **Cost.** An item that isn't picked takes a nanosecond or a few, plus a Map lookup if it's stratified, and no random numbers. But if you go on using an item, `offer` is given a copy even when it isn't picked, so for large items use `offer_all` or skip. A pick takes at most two random numbers and O(log capacity) time. Memory follows the sample, and a stratified sampler keeps one for every group that it has seen.
-- **Length.** A uniform sampler, or a group's, counts up to 2^63 - 1 items, and panics if it's offered or merged past that.
+- **Length.** A uniform sampler, or a group's, counts up to 2^63 - 1 items, and panics if it's offered one past that. A merge past that is refused.
 
 ## Skipping
 If items are costly to read or build, pass over those that won't be picked. `skip` fails with `BadSkip` if you'd pass the next pick.
@@ -66,7 +66,7 @@ fn sample_files(sizes: [F64], edit rng: random.Rng) -> Weighted<Text> {
 ```
 
 ## Merging
-`a.merge(b, edit rng)` makes `a` a sample of both streams, and it can then go on sampling. It fails with `CapacityMismatch` unless the capacities are equal.
+`a.merge(b, edit rng)` makes `a` a sample of both streams, and it can then go on sampling. It fails with `CapacityMismatch` unless the capacities are equal, and otherwise with `CountOverflow` if a uniform sampler's count, or any group's, would pass 2^63 - 1. A refused merge changes nothing.
 
 The streams must be separate, and the random numbers independent: each sampler's, and those that you pass to `merge` and use after it. **Using a seed's numbers twice gives a biased sample,** and `merge` doesn't detect that. Share one generator, or give each worker its own `random.stream(seed, worker_number)` and merge with a stream that no worker had. Don't merge with `random.new(seed)`, which is the same as stream 0.
 

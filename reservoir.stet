@@ -48,3 +48,17 @@ CapacityMismatch is Shown {
 fn check_capacities(capacity: Size, other_capacity: Size) fails CapacityMismatch {
   if capacity != other_capacity { fail CapacityMismatch { capacity, other_capacity } }
 }
+
+// A merge was refused, because these counts of a uniform sampler or a group add up to more than
+// 2^63 - 1.
+pub data CountOverflow { seen: Int, other_seen: Int }
+
+CountOverflow is Shown {
+  fn text(self) -> Text {
+    "can't merge counts of {@seen} and {@other_seen}, whose total is over 2^63 - 1"
+  }
+}
+
+fn check_counts(seen: Int, other_seen: Int) fails CountOverflow {
+  if seen.checked_add(other_seen) is none { fail CountOverflow { seen, other_seen } }
+}

@@ -70,8 +70,13 @@ pub fn Stratified.offer(
 // streams. The two must have had independent random numbers, and `source` mustn't repeat any of
 // them.
 pub fn Stratified.merge(edit self, take other: Stratified<K, T>, edit source: any Source)
-    fails CapacityMismatch {
-  claim fails == (old @capacity != old other.capacity)
+    fails CapacityMismatch | CountOverflow {
+  spec counts_fit = every group, sampler in old other.groups {
+    (old self).seen(group) + sampler.seen <= Int.max_value()
+  }
+
+  claim succeeds == (old @capacity == old other.capacity and counts_fit)
+  claim (fails CapacityMismatch { .. }) == (old @capacity != old other.capacity)
   claim if fails { identical(self, old self) and identical(source, old source) }
   claim @capacity == old @capacity
   claim if succeeds {
@@ -100,6 +105,10 @@ pub fn Stratified.merge(edit self, take other: Stratified<K, T>, edit source: an
   }
 
   check_capacities(@capacity, other.capacity)
+
+  // Every count is checked before any group is merged, so that a refusal changes nothing.
+  for group, sampler in other.groups { check_counts(@seen(group), sampler.seen) }
+
   arrivals = (take other.groups).into_list()
   for at, (group, sampler) in take arrivals {
     invariant every key: K {
@@ -133,8 +142,9 @@ pub fn Stratified.merge(edit self, take other: Stratified<K, T>, edit source: an
 }
 
 fn Stratified.merge_group(edit self, group: K, take sampler: Uniform<T>, edit source: any Source)
-    fails CapacityMismatch {
+    fails CapacityMismatch | CountOverflow {
   proved require sampler.capacity() == @capacity and sampler.seen > 0
+  proved require @seen(group) + sampler.seen <= Int.max_value()
 
   claim succeeds and @capacity == old @capacity
   claim @seen(group) == (old self).seen(group) + old sampler.seen

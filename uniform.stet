@@ -130,10 +130,11 @@ pub fn Uniform.skip(edit self, count: Int) fails BadSkip {
 // then go on sampling. The two must have had independent random numbers, and `source` mustn't
 // repeat any of them.
 pub fn Uniform.merge(edit self, take other: Uniform<T>, edit source: any Source)
-    fails CapacityMismatch {
-  require other.seen <= Int.max_value() - @seen
+    fails CapacityMismatch | CountOverflow {
+  spec capacities_match = old @capacity() == (old other).capacity()
 
-  claim fails == (old @capacity() != (old other).capacity())
+  claim succeeds == (capacities_match and old @seen + old other.seen <= Int.max_value())
+  claim (fails CapacityMismatch { .. }) == (not capacities_match)
   claim if fails { identical(self, old self) and identical(source, old source) }
   claim if succeeds {
     @seen == old @seen + old other.seen and @capacity() == old @capacity()
@@ -149,6 +150,7 @@ pub fn Uniform.merge(edit self, take other: Uniform<T>, edit source: any Source)
   claim if succeeds { @lottery.has_lowest_of(old @lottery, old other.lottery) }
 
   check_capacities(@capacity(), other.capacity())
+  check_counts(@seen, other.seen)
   @seen += other.seen
   @lottery.absorb(take other.lottery)
 

@@ -1,9 +1,10 @@
 // Takes the samplers to the ends of their ranges, where only run-time checks guard the arithmetic.
 import random
-import reservoir { Stratified, Uniform, Weighted }
+import reservoir { CapacityMismatch, CountOverflow, Stratified, Uniform, Weighted }
 import sim
 import tasks
 import ./sources { Scripted }
+import ./uniform
 
 // Random numbers that give the shortest and longest gaps, and the lowest and highest tickets.
 table Luck | bits: u64 {
@@ -71,17 +72,15 @@ fn nearly_at_the_end(room: Int) -> Uniform<Int> {
   sampler
 }
 
-type Addition = offer | offer_all | merge
+type Addition = offer | offer_all
 
 // Adds one item to a sampler, and returns its count, or none if that panics.
 fn count_after(addition: Addition, room: Int) -> Int? {
   tasks.isolated(() => {
-    var rng = random.new(1), sampler = nearly_at_the_end(room), other = Uniform<Int>.new(0)
-    other.offer(0, edit rng)
+    var rng = random.new(1), sampler = nearly_at_the_end(room)
     match addition {
       :offer => { sampler.offer(0, edit rng) }
       :offer_all => sampler.offer_all([0], edit rng)
-      :merge => sampler.merge(other, edit rng)
     }
 
     some(sampler.seen)
@@ -96,6 +95,24 @@ test "a uniform sampler counts 2^63 - 1 items, and panics at the next" {
   sim.allow_panics(1)
   expect count_after(addition, room: 0) is none
 }
+
+test "a uniform merge can reach a count of 2^63 - 1, and is refused past that" {
+  var rng = random.new(1), sampler = nearly_at_the_end(1)
+  one_more = uniform.sampler_of(0, 0, 1, edit rng)
+  sampler.merge(one_more, edit rng)
+  sampler.merge(Uniform.new(0), edit rng)
+  expect sampler.merge(one_more, edit rng) fails CountOverflow {
+    seen: 0x7fff_ffff_ffff_ffff,
+    other_seen: 1,
+  }
+
+  larger = uniform.sampler_of(1, 0, 1, edit rng)
+  expect sampler.merge(larger, edit rng) fails CapacityMismatch { .. }
+  expect sampler.seen == Int.max_value()
+}
+
+expect "{CountOverflow { seen: Int.max_value(), other_seen: 1 }}"
+  == "can't merge counts of 9223372036854775807 and 1, whose total is over 2^63 - 1"
 
 // Returns a sampler whose only group has had 2^doublings - 1 items. It has no skip, so it's merged
 // with copies of itself, which spoils the odds but not the count.
@@ -114,14 +131,38 @@ test "a group counts 2^63 - 1 items, and panics at the next" {
   longest = doubled(63, edit rng)
   expect longest.seen(true) == Int.max_value() and longest.items()[true].size == 2
 
-  by_merging = each(false, true)
   sim.allow_panics(1)
   expect tasks.isolated(() => {
     var own_rng = random.new(2), sampler = copy longest
-    if by_merging {
-      sampler.merge(doubled(1, edit own_rng), edit own_rng)
-    } else {
-      _ = sampler.offer(true, 0, edit own_rng)
-    }
+    _ = sampler.offer(true, 0, edit own_rng)
   }) fails tasks.StopReport { .. }
+}
+
+test "a merge is refused for one group's count, and not for the total of all groups" {
+  var rng = random.new(1), elsewhere = Stratified<Bool, Int>.new(2)
+  var sampler = doubled(63, edit rng)
+  expect sampler.merge(doubled(1, edit rng), edit rng) fails CountOverflow { other_seen: 1, .. }
+
+  elsewhere.offer(false, 0, edit rng)
+  sampler.merge(elsewhere, edit rng)
+  expect sampler.seen(true) == Int.max_value() and sampler.seen(false) == 1
+}
+
+// Returns a sampler that has had this item once in the north, and then 2^62 times in the south.
+fn lopsided(item: Int, edit rng: random.Rng) -> Stratified<Text, Int> {
+  var sampler = Stratified<Text, Int>.new(2), south = Stratified<Text, Int>.new(2)
+  sampler.offer("north", item, edit rng)
+  south.offer("south", item, edit rng)
+  for _ in 0..62 { south.merge(copy south, edit rng) }
+  sampler.merge(south, edit rng)
+  sampler
+}
+
+test "a merge that's refused for a later group leaves the earlier ones alone" {
+  var rng = random.new(1), source = Scripted { numbers: [0] }
+  var sampler = lopsided(1, edit rng)
+  expect sampler.merge(lopsided(2, edit rng), edit source) fails CountOverflow { .. }
+  expect sampler.seen("north") == 1 and sampler.items()["north"] == [1]
+  expect sampler.seen("south") == 1 << 62 and sampler.items()["south"] == [1, 1]
+  expect source.calls == 0
 }
