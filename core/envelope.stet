@@ -1,0 +1,70 @@
+// What goes around a saved sampler, to say what it is and to show any damage.
+//
+//     "RSVR" | length: 8 bytes | version: 1 | kind: 1 | body | checksum: 4
+//
+// Numbers are little-endian. The length is that of the whole save, and the checksum is the CRC-32
+// of all that's before it. A later version may change the kind and the body, but has to keep the
+// rest, so that this one can tell its saves from damaged ones.
+import crc
+
+const magic = "RSVR"
+const length_at = 4
+const version_at = 12
+const kind_at = 13
+const body_at = 14
+const checksum_size = 4
+
+const current_version: u8 = 1
+
+// Which sampler a save holds.
+pub table Kind | code: u8 {
+  uniform      | 'U'
+  weighted     | 'W'
+  stratified   | 'S'
+}
+
+// Why some bytes weren't restored.
+pub type BadSave =
+  | damaged  // They've been changed, were never a save, or describe an impossible sampler.
+  | other_kind(Kind)  // They're an intact save of this kind of sampler.
+  | unknown_version(u8)  // They're an intact save of this version.
+  | wrong_types  // Their items or keys can't be read as the types that were asked for.
+
+BadSave is Shown {
+  fn text(self) -> Text {
+    match self {
+      :damaged => "the bytes are damaged, or aren't a saved sampler"
+      :other_kind(kind) => "the save is of another kind of sampler, a {kind.name} one"
+      :unknown_version(version) => "the save is of version {version}, which this release can't read"
+      :wrong_types => "the save's items or keys can't be read as the types asked for"
+    }
+  }
+}
+
+pub fn wrap(kind: Kind, body: [u8]) -> List<u8> {
+  var saved = copy magic.bytes
+  saved.put_le64(u64(body_at + body.size + checksum_size))
+  saved.push(current_version)
+  saved.push(kind.code)
+  saved.extend(body)
+  saved.put_le32(crc.crc32(0, saved))
+  saved
+}
+
+// Returns the body of an intact save of this kind.
+pub fn unwrap(kind: Kind, saved: [u8]) -> [u8] fails BadSave {
+  if not is_intact(saved) { fail :damaged }
+  if saved[version_at] != current_version { fail :unknown_version(saved[version_at]) }
+  found = Kind.all.first_where(each => each.code == saved[kind_at]) else fail :damaged
+  if found != kind { fail :other_kind(found) }
+  saved[body_at..saved.size - checksum_size]
+}
+
+// A checksum alone would now and then match bytes that were cut short or added to.
+fn is_intact(saved: [u8]) -> Bool {
+  checksum_at = saved.size - checksum_size
+  checksum_at >= body_at
+    and saved.starts_with(magic)
+    and saved.le64(length_at) == u64(saved.size)
+    and saved.le32(checksum_at) == crc.crc32(0, saved[..checksum_at])
+}
