@@ -6,10 +6,14 @@
 
 pub module
 
-part uniform, weighted, stratified
+part uniform, weighted, stratified, saving
 
+import bytes { Bytes }
+import format
 import random
+import ./core/envelope
 import ./core/gap { Gap, Weight }
+import ./core/limits
 import ./core/lottery { Lottery, Ticket, keeps }
 import ./core/tickets
 

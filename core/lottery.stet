@@ -1,5 +1,6 @@
 // What every sampler is built on. Each item has a ticket, which is a random number, and the items
 // with the lowest tickets are the sample. This module keeps those, and tickets.stet draws them.
+import bytes { Anywhere, Bytes }
 
 pub type Ticket = F64 where it.is_finite()
 
@@ -9,6 +10,13 @@ type Entry<T: Owned> { ticket: Ticket, item: T }
 pub type Lottery<T: Owned> { pub readonly capacity: Size, entries: Heap<Entry<T>> }
   claim @entries.size <= @capacity
   claim is_heap(@entries.items(), is_higher)
+  // This says the same, in a form that can be tested when a lottery is read from bytes.
+  claim every at in 1..@entries.size {
+    @entries.unordered()[at].ticket <= @entries.unordered()[(at - 1) / 2].ticket
+  }
+
+pub Entry<T: Owned + Copy + Bytes<Anywhere>> is Bytes<Anywhere>
+pub Lottery<T: Owned + Copy + Bytes<Anywhere>> is Bytes<Anywhere>
 
 // A lottery holds nothing but its capacity and entries. Like the samplers' claims of this kind,
 // this rules out a field that grows with the stream.
@@ -51,6 +59,10 @@ pub fn Lottery.cutoff(self) -> F64 {
   proof heap_root_is_minimum(@entries.items(), is_higher)
   highest = @entries.peek() else return -F64.infinity()
   highest.ticket
+}
+
+pub fn Lottery.has_tickets_between(self, lowest: F64, highest: F64) -> Bool {
+  @entries.unordered().all(entry => lowest <= entry.ticket <= highest)
 }
 
 // Adds an item. If there's no room, it takes the place of the one with the highest ticket.

@@ -1,0 +1,25 @@
+// The tickets and gaps that a sampler can come to have. A restored sampler has to be within these
+// limits, or its arithmetic could overflow. One that's within them stays within them, even if it
+// was forged, so its later saves can be restored too.
+import ./lottery { Lottery }
+
+// Like tickets, these are base-2 logarithms. `lightest` is that of the smallest weight, and
+// `endless` is that of a gap which is too long ever to be used up.
+pub type Limits { lightest: F64, endless: F64 }
+
+// Each item weighs 1, and fewer than 2^63 are counted.
+pub const uniform = Limits { lightest: 0.0, endless: 63.0 }
+
+// With 52 random bits, an exponential draw is between 2^-53 and 37 times its mean. These logarithms
+// leave room for rounding, which may differ between machines.
+const shortest_draw = -54.0
+const longest_draw = 6.0
+
+// Whether a sampler can have this lottery, and 2 to the power `log_gap` left to skip.
+pub fn Limits.allow<T: Owned>(self, lottery: Lottery<T>, log_gap: F64, is_endless: Bool) -> Bool {
+  // Under this cutoff even the shortest gap is endless, so there are no more picks.
+  last_cutoff = shortest_draw - @endless
+  lottery.has_tickets_between(last_cutoff + shortest_draw, longest_draw - @lightest)
+    and log_gap <= longest_draw - lottery.cutoff()
+    and (is_endless or lottery.cutoff() >= last_cutoff)
+}

@@ -1,0 +1,29 @@
+// Writes saves of version 1 that can describe any sampler at all. It shares no code with the
+// package.
+import bytes
+import crc
+import reservoir { Savable }
+
+pub data Entry { ticket: F64, item: Int }
+pub data Lottery { capacity: Int, entries: List<Entry> }
+pub data UniformFields { lottery: Lottery, seen: Int, next_pick: Int }
+UniformFields is Savable
+
+// Puts a good envelope around any body.
+pub fn seal(kind: u8, body: [u8], version: u8 = 1) -> List<u8> {
+  var saved = concat(["RSVR", u64(18 + body.size).le_bytes(), [version, kind], body])
+  saved.put_le32(crc.crc32(0, saved))
+  saved
+}
+
+// Each item is its ticket's position.
+fn lottery(capacity: Int, tickets: [F64]) -> Lottery {
+  entries = List.filled_by(tickets.size, item => Entry { ticket: tickets[item], item })
+  Lottery { capacity, entries }
+}
+
+pub fn uniform(capacity: Int, tickets: [F64], seen: Int, next_pick: Int) -> UniformFields {
+  UniformFields { lottery: lottery(capacity, tickets), seen, next_pick }
+}
+
+pub fn UniformFields.save(self) -> List<u8> { seal('U', bytes.encode(self)) }
