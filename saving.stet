@@ -11,6 +11,7 @@ pub trait Savable = Bytes<bytes.Anywhere>
 // The samplers' lines are private, so that only `restore` can make one from bytes. With `is_saved`,
 // the versions of the user's own records are saved too, and they can be upgraded.
 Uniform<T: Owned + Copy + Savable> is Savable { is_saved = true }
+Weighted<T: Owned + Copy + Savable> is Savable { is_saved = true }
 
 // Returns bytes that `restore` turns back into this sampler. They don't include your generator.
 pub fn Uniform.save<T: Owned + Copy + Savable>(self) -> List<u8> {
@@ -38,6 +39,40 @@ fn is_some_uniform(body: [u8]) -> Bool {
 fn Uniform.is_possible(self) -> Bool {
   log_gap = F64(@items_to_skip()).log2()
   limits.uniform.allow(@lottery, log_gap, is_endless: @next_pick == past_the_end)
+}
+
+// Returns bytes that `restore` turns back into this sampler. They don't include your generator.
+pub fn Weighted.save<T: Owned + Copy + Savable>(self) -> List<u8> {
+  envelope.wrap(:weighted, bytes.encode(self))
+}
+
+// Returns the sampler that was saved. Don't give it random numbers that it has had before.
+pub fn Weighted.restore<T: Owned + Copy + Savable>(saved: [u8]) -> Weighted<T> fails BadSave {
+  body = envelope.unwrap(:weighted, saved)
+  sampler = bytes.try_decode<Weighted<T>>(body) else {
+    fail if is_some_weighted(body) { BadSave.wrong_types } else { BadSave.damaged }
+  }
+
+  if not sampler.is_possible() { fail :damaged }
+  sampler
+}
+
+// Whether a body has a possible weighted sampler, of whatever items.
+fn is_some_weighted(body: [u8]) -> Bool {
+  bytes.try_decode<Weighted<Unread>>(body) is some(sampler) and sampler.is_possible()
+}
+
+fn Weighted.is_possible(self) -> Bool {
+  match @gap {
+    :closed => {
+      @size() < @capacity() and limits.weighted.allow(@lottery, -F64.infinity(), is_endless: false)
+    }
+    :endless => @capacity() == 0
+    :drawn(gap) => {
+      is_endless = gap.log2() >= limits.weighted.endless
+      gap.has_known_unit() and limits.weighted.allow(@lottery, gap.log2(), is_endless)
+    }
+  }
 }
 
 // Where an item or a key is in a body. A value of any type can be read as one.

@@ -1,4 +1,5 @@
 // The weight that can still go by before a weighted sampler's next pick.
+import bytes { Bytes }
 
 pub type Weight = F64 where 0.0 <= it <= F64.max_value()
 
@@ -8,6 +9,7 @@ pub type Gap = closed | endless | drawn(Scaled)
 // A weight of `length * unit`. With extreme weights, a plain F64 would overflow or lose its digits.
 // The unit is a power of two, so scaling is exact, and it's 1 for ordinary weights.
 pub type Scaled { length: Weight, unit: Weight } where unit > 0.0
+pub Scaled is Bytes
 
 // A gap holds nothing but two numbers, however much has gone by.
 claim every gap: Gap {
@@ -32,6 +34,14 @@ pub fn Gap.from_log2(log_weight: F64) -> Gap {
   }
 
   :drawn(Scaled { length: (log_weight - F64(exponent)).exp2(), unit: 1.0.ldexp(exponent) })
+}
+
+// Returns the base-2 logarithm of the gap's weight.
+pub fn Scaled.log2(self) -> F64 { @length.log2() + @unit.log2() }
+
+// Whether its unit is one that `from_log2` chooses. With another, scaling might not be exact.
+pub fn Scaled.has_known_unit(self) -> Bool {
+  [-scaling_exponent, 0, scaling_exponent].any(exponent => @unit == 1.0.ldexp(exponent))
 }
 
 // Returns the largest weight that fits in the gap.

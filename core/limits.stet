@@ -5,10 +5,13 @@ import ./lottery { Lottery }
 
 // Like tickets, these are base-2 logarithms. `lightest` is that of the smallest weight, and
 // `endless` is that of a gap which is too long ever to be used up.
-pub type Limits { lightest: F64, endless: F64 }
+pub type Limits { lightest: F64, pub readonly endless: F64 }
 
 // Each item weighs 1, and fewer than 2^63 are counted.
 pub const uniform = Limits { lightest: 0.0, endless: 63.0 }
+
+// A weight is under 2^1024, which is lost in rounding when it's taken from 2^1079.
+pub const weighted = Limits { lightest: -1074.0, endless: 1079.0 }
 
 // With 52 random bits, an exponential draw is between 2^-53 and 37 times its mean. These logarithms
 // leave room for rounding, which may differ between machines.

@@ -9,6 +9,11 @@ pub data Lottery { capacity: Int, entries: List<Entry> }
 pub data UniformFields { lottery: Lottery, seen: Int, next_pick: Int }
 UniformFields is Savable
 
+pub data Scaled { length: F64, unit: F64 }
+pub type Gap = closed | endless | drawn(Scaled)
+pub data WeightedFields { lottery: Lottery, gap: Gap }
+WeightedFields is Savable
+
 // Puts a good envelope around any body.
 pub fn seal(kind: u8, body: [u8], version: u8 = 1) -> List<u8> {
   var saved = concat(["RSVR", u64(18 + body.size).le_bytes(), [version, kind], body])
@@ -27,3 +32,11 @@ pub fn uniform(capacity: Int, tickets: [F64], seen: Int, next_pick: Int) -> Unif
 }
 
 pub fn UniformFields.save(self) -> List<u8> { seal('U', bytes.encode(self)) }
+
+pub fn drawn(length: F64, unit: F64 = 1.0) -> Gap { :drawn(Scaled { length, unit }) }
+
+pub fn weighted(capacity: Int, tickets: [F64], gap: Gap) -> WeightedFields {
+  WeightedFields { lottery: lottery(capacity, tickets), gap }
+}
+
+pub fn WeightedFields.save(self) -> List<u8> { seal('W', bytes.encode(self)) }
