@@ -13,6 +13,10 @@ pub trait Savable = Bytes<bytes.Anywhere>
 Uniform<T: Owned + Copy + Savable> is Savable { is_saved = true }
 Weighted<T: Owned + Copy + Savable> is Savable { is_saved = true }
 
+Stratified<K: Key + Owned + Copy + Savable, T: Owned + Copy + Savable> is Savable {
+  is_saved = true
+}
+
 // Returns bytes that `restore` turns back into this sampler. They don't include your generator.
 pub fn Uniform.save<T: Owned + Copy + Savable>(self) -> List<u8> {
   envelope.wrap(:uniform, bytes.encode(self))
@@ -74,6 +78,35 @@ fn Weighted.is_possible(self) -> Bool {
     }
   }
 }
+
+// Returns bytes that `restore` turns back into this sampler. They don't include your generator.
+pub fn Stratified.save<K: Key + Owned + Copy + Savable, T: Owned + Copy + Savable>(
+  self,
+) -> List<u8> {
+  envelope.wrap(:stratified, bytes.encode(self))
+}
+
+// Returns the sampler that was saved. Don't give it random numbers that it has had before.
+pub fn Stratified.restore<K: Key + Owned + Copy + Savable, T: Owned + Copy + Savable>(
+  saved: [u8],
+) -> Stratified<K, T> fails BadSave {
+  body = envelope.unwrap(:stratified, saved)
+  sampler = bytes.try_decode<Stratified<K, T>>(body) else {
+    fail if is_some_stratified(body) { BadSave.wrong_types } else { BadSave.damaged }
+  }
+
+  if not sampler.is_possible() { fail :damaged }
+  sampler
+}
+
+// Whether a body has a possible stratified sampler, of whatever keys and items.
+fn is_some_stratified(body: [u8]) -> Bool {
+  sampler = bytes.try_decode<Stratified<Unread, Unread>>(body) else return false
+  keys = sampler.groups.map((key, _) => copy body[key.start..key.end])
+  sampler.is_possible() and Set.of(keys).size == keys.size
+}
+
+fn Stratified.is_possible(self) -> Bool { @groups.all((_, sampler) => sampler.is_possible()) }
 
 // Where an item or a key is in a body. A value of any type can be read as one.
 type Unread { start: Int, end: Int }

@@ -14,6 +14,10 @@ pub type Gap = closed | endless | drawn(Scaled)
 pub data WeightedFields { lottery: Lottery, gap: Gap }
 WeightedFields is Savable
 
+// A Map is written as a list of its keys and values, and so is this tuple.
+pub data TwoGroups { capacity: Int, groups: (Text, UniformFields, Text, UniformFields) }
+TwoGroups is Savable
+
 // Puts a good envelope around any body.
 pub fn seal(kind: u8, body: [u8], version: u8 = 1) -> List<u8> {
   var saved = concat(["RSVR", u64(18 + body.size).le_bytes(), [version, kind], body])
@@ -40,3 +44,5 @@ pub fn weighted(capacity: Int, tickets: [F64], gap: Gap) -> WeightedFields {
 }
 
 pub fn WeightedFields.save(self) -> List<u8> { seal('W', bytes.encode(self)) }
+
+pub fn TwoGroups.save(self) -> List<u8> { seal('S', bytes.encode(self)) }
