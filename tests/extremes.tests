@@ -7,10 +7,10 @@ import ./sources { Scripted }
 import ./uniform
 
 // Random numbers that give the shortest and longest gaps, and the lowest and highest tickets.
-table Luck | bits: u64 {
-  lowest   | 0
-  middling | 0x8000_0000_0000_0000
-  highest  | 0xffff_ffff_ffff_ffff
+pub table Luck | bits: u64 {
+  lowest       | 0
+  middling     | 0x8000_0000_0000_0000
+  highest      | 0xffff_ffff_ffff_ffff
 }
 
 type Lucks = List<Luck> where it.size > 0
