@@ -16,13 +16,13 @@ pub table Luck | bits: u64 {
 type Lucks = List<Luck> where it.size > 0
 
 // A gap's unit changes near the weights that are very small and very large.
-table Extreme | weight: F64 {
-  smallest    | 5e-324
-  subnormal   | 3e-310
-  very_small  | 3e-151
-  ordinary    | 1.0
-  very_large  | 3e150
-  largest     | 1.7976931348623157e308
+pub table Extreme | weight: F64 {
+  smallest        | 5e-324
+  subnormal       | 3e-310
+  very_small      | 3e-151
+  ordinary        | 1.0
+  very_large      | 3e150
+  largest         | 1.7976931348623157e308
 }
 
 // A merge takes in a new sampler that has had two items of the weight.
