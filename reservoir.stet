@@ -8,9 +8,9 @@ pub module
 
 part uniform, weighted, stratified, saving
 
-import bytes { Bytes }
-import format
+import bytes
 import random
+import ./core/encoding { Encoded, decode, encode }
 import ./core/envelope
 import ./core/gap { Gap, Weight }
 import ./core/limits

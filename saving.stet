@@ -1,41 +1,29 @@
-// A save is a sampler's own fields in Stet's binary format, inside an envelope. That keeps even the
-// order of its heap, which decides between equal tickets. So renaming a field changes the format.
+// To save a sampler, each item and key is encoded, and the sampler of those is written field by
+// field in Stet's binary format, inside an envelope. So renaming a field changes the format.
 part of reservoir
 
 pub type BadSave = envelope.BadSave
 pub type Kind = envelope.Kind
 
 // What saving needs of an item or a key. Numbers, text, variants and `data` records have it.
-pub trait Savable = Bytes<bytes.Anywhere>
+pub trait Savable = encoding.Savable
 
-// The samplers' lines are private, so that only `restore` can make one from bytes. With `is_saved`,
-// the versions of the user's own records are saved too, and they can be upgraded.
-Uniform<T: Owned + Copy + Savable> is Savable { is_saved = true }
-Weighted<T: Owned + Copy + Savable> is Savable { is_saved = true }
-
-Stratified<K: Key + Owned + Copy + Savable, T: Owned + Copy + Savable> is Savable {
-  is_saved = true
-}
+// These lines are private, so that only `restore` can make a sampler from bytes.
+Uniform<T: Owned + Copy + Savable> is Savable
+Weighted<T: Owned + Copy + Savable> is Savable
+Stratified<K: Key + Owned + Copy + Savable, T: Owned + Copy + Savable> is Savable
 
 // Returns bytes that `restore` turns back into this sampler. They don't include your generator.
 pub fn Uniform.save<T: Owned + Copy + Savable>(self) -> List<u8> {
-  envelope.wrap(:uniform, bytes.encode(self))
+  envelope.wrap(:uniform, bytes.encode(@convert(item => encode(item))))
 }
 
 // Returns the sampler that was saved. Don't give it random numbers that it has had before.
 pub fn Uniform.restore<T: Owned + Copy + Savable>(saved: [u8]) -> Uniform<T> fails BadSave {
   body = envelope.unwrap(:uniform, saved)
-  sampler = bytes.try_decode<Uniform<T>>(body) else {
-    fail if is_some_uniform(body) { BadSave.wrong_types } else { BadSave.damaged }
-  }
-
+  sampler = bytes.try_decode<Uniform<Encoded>>(body) else fail :damaged
   if not sampler.is_possible() { fail :damaged }
-  sampler
-}
-
-// Whether a body has a possible uniform sampler, of whatever items.
-fn is_some_uniform(body: [u8]) -> Bool {
-  bytes.try_decode<Uniform<Unread>>(body) is some(sampler) and sampler.is_possible()
+  sampler.convert(item => decode<T>(item))
 }
 
 // Reading a sampler tests its type's claims, such as that its count fits its items. This tests the
@@ -45,25 +33,23 @@ fn Uniform.is_possible(self) -> Bool {
   limits.uniform.allow(@lottery, log_gap, is_endless: @next_pick == past_the_end)
 }
 
+// Returns the same sampler, with each item converted.
+fn Uniform.convert<T: Owned, U: Owned + Copy, E>(self, convert: fn(T) -> U fails E) -> Uniform<U>
+    fails E {
+  Uniform<U> { lottery: @lottery.convert(convert), seen: @seen, next_pick: @next_pick }
+}
+
 // Returns bytes that `restore` turns back into this sampler. They don't include your generator.
 pub fn Weighted.save<T: Owned + Copy + Savable>(self) -> List<u8> {
-  envelope.wrap(:weighted, bytes.encode(self))
+  envelope.wrap(:weighted, bytes.encode(@convert(item => encode(item))))
 }
 
 // Returns the sampler that was saved. Don't give it random numbers that it has had before.
 pub fn Weighted.restore<T: Owned + Copy + Savable>(saved: [u8]) -> Weighted<T> fails BadSave {
   body = envelope.unwrap(:weighted, saved)
-  sampler = bytes.try_decode<Weighted<T>>(body) else {
-    fail if is_some_weighted(body) { BadSave.wrong_types } else { BadSave.damaged }
-  }
-
+  sampler = bytes.try_decode<Weighted<Encoded>>(body) else fail :damaged
   if not sampler.is_possible() { fail :damaged }
-  sampler
-}
-
-// Whether a body has a possible weighted sampler, of whatever items.
-fn is_some_weighted(body: [u8]) -> Bool {
-  bytes.try_decode<Weighted<Unread>>(body) is some(sampler) and sampler.is_possible()
+  sampler.convert(item => decode<T>(item))
 }
 
 fn Weighted.is_possible(self) -> Bool {
@@ -79,11 +65,23 @@ fn Weighted.is_possible(self) -> Bool {
   }
 }
 
+fn Weighted.convert<T: Owned, U: Owned + Copy, E>(self, convert: fn(T) -> U fails E) -> Weighted<U>
+    fails E {
+  Weighted<U> { lottery: @lottery.convert(convert), gap: @gap }
+}
+
 // Returns bytes that `restore` turns back into this sampler. They don't include your generator.
 pub fn Stratified.save<K: Key + Owned + Copy + Savable, T: Owned + Copy + Savable>(
   self,
 ) -> List<u8> {
-  envelope.wrap(:stratified, bytes.encode(self))
+  var groups = Map<Encoded, Uniform<Encoded>>()
+  for key, group in @groups { groups[encode(key)] = group.convert(item => encode(item)) }
+  if groups.size < @groups.size {
+    panic("the key type saves two different keys as the same bytes")
+  }
+
+  sampler = Stratified<Encoded, Encoded> { capacity: @capacity, groups }
+  envelope.wrap(:stratified, bytes.encode(sampler))
 }
 
 // Returns the sampler that was saved. Don't give it random numbers that it has had before.
@@ -91,38 +89,17 @@ pub fn Stratified.restore<K: Key + Owned + Copy + Savable, T: Owned + Copy + Sav
   saved: [u8],
 ) -> Stratified<K, T> fails BadSave {
   body = envelope.unwrap(:stratified, saved)
-  sampler = bytes.try_decode<Stratified<K, T>>(body) else {
-    fail if is_some_stratified(body) { BadSave.wrong_types } else { BadSave.damaged }
-  }
-
+  sampler = bytes.try_decode<Stratified<Encoded, Encoded>>(body) else fail :damaged
   if not sampler.is_possible() { fail :damaged }
-  sampler
-}
 
-// Whether a body has a possible stratified sampler, of whatever keys and items.
-fn is_some_stratified(body: [u8]) -> Bool {
-  sampler = bytes.try_decode<Stratified<Unread, Unread>>(body) else return false
-  keys = sampler.groups.map((key, _) => copy body[key.start..key.end])
-  sampler.is_possible() and Set.of(keys).size == keys.size
-}
-
-fn Stratified.is_possible(self) -> Bool { @groups.all((_, sampler) => sampler.is_possible()) }
-
-// Where an item or a key is in a body. A value of any type can be read as one.
-type Unread { start: Int, end: Int }
-
-Unread is Savable {
-  fn put_to(self, edit _out: bytes.Out, _: format.Levels) { panic("an Unread is never saved") }
-
-  fn get_from<I: format.Reader of bytes.In>(edit input: I, _: format.Levels) -> Unread? {
-    start = try input.own(offset)
-    _ = try input.skip()
-    Unread { start, end: try input.own(offset) }
+  var groups = Map<K, Uniform<T>>()
+  for key, group in sampler.groups {
+    groups[decode<K>(key)] = group.convert(item => decode<T>(item))
   }
+
+  // Keys that were saved differently may be equal as this type.
+  if groups.size < sampler.groups.size { fail :wrong_types }
+  Stratified { capacity: sampler.capacity, groups }
 }
 
-fn offset(edit input: bytes.In) -> Int? {
-  var at = 0
-  input.moved(edit at)
-  at
-}
+fn Stratified.is_possible(self) -> Bool { @groups.all((_, group) => group.is_possible()) }

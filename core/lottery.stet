@@ -140,6 +140,18 @@ pub fn Lottery.into_items(take self) -> List<T> {
   items
 }
 
+// Returns the same lottery, with each item converted. It keeps the heap's exact order, since that
+// decides between equal tickets.
+pub fn Lottery.convert<T: Owned, U: Owned + Copy, E>(
+  self,
+  convert: fn(T) -> U fails E,
+) -> Lottery<U> fails E {
+  entries =
+    @entries.unordered().map(entry => Entry<U> { ticket: entry.ticket, item: convert(entry.item) })
+  heap = Heap<Entry<U>>.from_stand_in(entries) else panic("a heap can be made from any list")
+  Lottery<U> { capacity: @capacity, entries: heap }
+}
+
 // How many of the items are the same as x.
 pub spec fn Lottery.copies_of(self, x: T) -> Int {
   @entries.items().count(entry => identical(entry.item, x))

@@ -4,7 +4,7 @@ import bytes
 import crc
 import reservoir { Savable }
 
-pub data Entry { ticket: F64, item: Int }
+pub data Entry { ticket: F64, item: List<u8> }
 pub data Lottery { capacity: Int, entries: List<Entry> }
 pub data UniformFields { lottery: Lottery, seen: Int, next_pick: Int }
 UniformFields is Savable
@@ -15,7 +15,7 @@ pub data WeightedFields { lottery: Lottery, gap: Gap }
 WeightedFields is Savable
 
 // A Map is written as a list of its keys and values, and so is this tuple.
-pub data TwoGroups { capacity: Int, groups: (Text, UniformFields, Text, UniformFields) }
+pub data TwoGroups { capacity: Int, groups: (List<u8>, UniformFields, List<u8>, UniformFields) }
 TwoGroups is Savable
 
 // Puts a good envelope around any body.
@@ -27,7 +27,8 @@ pub fn seal(kind: u8, body: [u8], version: u8 = 1) -> List<u8> {
 
 // Each item is its ticket's position.
 fn lottery(capacity: Int, tickets: [F64]) -> Lottery {
-  entries = List.filled_by(tickets.size, item => Entry { ticket: tickets[item], item })
+  entries =
+    List.filled_by(tickets.size, at => Entry { ticket: tickets[at], item: bytes.encode(at) })
   Lottery { capacity, entries }
 }
 

@@ -104,16 +104,18 @@ test "a weighted sampler that's forged at the limits stays within them" {
 
 // Returns a uniform sampler's save, in which these bytes stand for its only item.
 fn with_item(item: [u8]) -> List<u8> {
-  body = body_of(saved_uniform.save_of<Text>(1, ["item"]))
-  forgery.seal('U', body.replace("Ditem", item))  // A text of 4 bytes begins with a D.
+  var fields = forgery.uniform(1, [0.0], seen: 1, next_pick: 1)
+  fields.lottery.entries[0].item = item
+  fields.save()
 }
 
 expect Uniform<Int>.restore(with_item([7])).items() == [7]
 
-test "an item that's nested without end is refused" {
+test "an item or a body that's nested without end is refused" {
   list_of_one: u8 = 97
-  saved = with_item(List.filled(200_000, list_of_one))
-  expect Uniform<List<Int>>.restore(saved) fails :damaged
+  nest = List.filled(200_000, list_of_one)
+  expect Uniform<List<Int>>.restore(with_item(nest)) fails :wrong_types
+  expect Uniform<List<Int>>.restore(forgery.seal('U', nest)) fails :damaged
 }
 
 test "a size that a body states takes no memory, wherever it is" {
@@ -139,5 +141,5 @@ test "a list can't hold more records than it has bytes by giving them no fields"
   var item: List<u8> = [120, 100]
   for _ in 0..100 { item.extend([180, 0]) }
   saved = with_item(concat([[98], item, [84], "twenty bytes to pad."]))
-  expect Uniform<(List<List<Blank>>, Text)>.restore(saved) fails :damaged
+  expect Uniform<(List<List<Blank>>, Text)>.restore(saved) fails :wrong_types
 }

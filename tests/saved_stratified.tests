@@ -1,6 +1,8 @@
 import bytes { Bytes }
 import random
 import reservoir { Stratified, Uniform }
+import sim
+import tasks
 import ./forgery { TwoGroups }
 import ./saved_uniform
 
@@ -52,7 +54,8 @@ fn group_of_one(capacity: Int) -> forgery.UniformFields {
 
 // Saves a sampler that has a possible group in the north, and then this one.
 fn with_second_group(capacity: Int, key: Text, group: forgery.UniformFields) -> List<u8> {
-  TwoGroups { capacity, groups: ("north", group_of_one(capacity), key, group) }.save()
+  groups = (bytes.encode("north"), group_of_one(capacity), bytes.encode(key), group)
+  TwoGroups { capacity, groups }.save()
 }
 
 fn expect_damaged(saved: [u8]) {
@@ -87,4 +90,16 @@ test "keys that are only equal as the type asked for aren't damage" {
   expect Stratified<Town, Int>.restore(sampler.save()).seen(Town { town: 1 }) == 1
   sampler.offer(Address { town: 1, street: 2 }, 0, edit rng)
   expect Stratified<Town, Int>.restore(sampler.save()) fails :wrong_types
+}
+
+data Session { user: Int, token: Int = 0 }
+Session is Bytes { skip token }
+
+test "saving panics, and doesn't lose a group, if the key type leaves out what tells two apart" {
+  sim.allow_panics(1)
+  expect tasks.isolated(() => {
+    var rng = random.new(1), sampler = Stratified<Session, Int>.new(1)
+    for token in 0..2 { sampler.offer(Session { user: 1, token }, 0, edit rng) }
+    sampler.save()
+  }) fails tasks.StopReport { .. }
 }
