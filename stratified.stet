@@ -144,18 +144,23 @@ pub fn Stratified.merge(edit self, take other: Stratified<K, T>, edit source: an
 fn Stratified.merge_group(edit self, group: K, take sampler: Uniform<T>, edit source: any Source)
     fails CapacityMismatch | CountOverflow {
   proved require sampler.capacity() == @capacity and sampler.seen > 0
-  proved require @seen(group) + sampler.seen <= Int.max_value()
 
-  claim succeeds and @capacity == old @capacity
-  claim @seen(group) == (old self).seen(group) + old sampler.seen
-  claim @lottery_of(group).has_lowest_of((old self).lottery_of(group), old sampler.lottery)
+  claim succeeds == ((old self).seen(group) + old sampler.seen <= Int.max_value())
+  claim @capacity == old @capacity
+  claim if succeeds { @seen(group) == (old self).seen(group) + old sampler.seen }
+  claim if succeeds {
+    @lottery_of(group).has_lowest_of((old self).lottery_of(group), old sampler.lottery)
+  }
+
   claim every other: K {
     other == group or identical(@groups.get(other), (old @groups).get(other))
   }
 
-  claim every x: T {
-    offered = (old self).copies_of(group, x) + (old sampler).copies_of(x)
-    keeps(@copies_of(group, x), offered, has_room: @seen(group) <= @capacity)
+  claim if succeeds {
+    every x: T {
+      offered = (old self).copies_of(group, x) + (old sampler).copies_of(x)
+      keeps(@copies_of(group, x), offered, has_room: @seen(group) <= @capacity)
+    }
   }
 
   @groups.get_or_insert(group, Uniform.new(@capacity)).merge(sampler, edit source)
