@@ -1,7 +1,7 @@
 // Laws about the samplers that don't fit on one of their methods. Nothing calls these functions,
 // which are only here to be proved.
 import random
-import ./reservoir { Uniform, Weighted }
+import ./reservoir { Stratified, Uniform, Weighted }
 
 // Skipping leaves a sampler just as offering those items would, in every field.
 pub fn uniform_skip_is_offering(
@@ -40,4 +40,34 @@ pub fn weighted_skip_is_offering(
   skipped.skip(weight)
   offered.offer(item, weight, edit rng)
   proof_only(identical(skipped, offered))
+}
+
+// No bytes make restoring panic, or go on forever.
+pub fn restoring_is_safe(saved: [u8]) {
+  claim never panics
+  claim terminates
+
+  { _ = Uniform<Int>.restore(saved) } catch _ {}
+  { _ = Weighted<Int>.restore(saved) } catch _ {}
+  { _ = Stratified<Int, Int>.restore(saved) } catch _ {}
+}
+
+// A restored sampler has the original's capacity, counts and amount to skip. That its save is
+// accepted, and that its items and tickets come back, is only tested.
+pub fn uniform_restores_its_counts(sampler: Uniform<Int>) -> Bool {
+  claim if succeeds { result }
+
+  restored = Uniform<Int>.restore(sampler.save())
+  restored.capacity() == sampler.capacity()
+    and restored.seen == sampler.seen
+    and restored.items_to_skip() == sampler.items_to_skip()
+}
+
+pub fn weighted_restores_its_counts(sampler: Weighted<Int>) -> Bool {
+  claim if succeeds { result }
+
+  restored = Weighted<Int>.restore(sampler.save())
+  restored.capacity() == sampler.capacity()
+    and restored.size() == sampler.size()
+    and restored.weight_to_skip() == sampler.weight_to_skip()
 }

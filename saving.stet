@@ -15,11 +15,15 @@ Stratified<K: Key + Owned + Copy + Savable, T: Owned + Copy + Savable> is Savabl
 
 // Returns bytes that `restore` turns back into this sampler. They don't include your generator.
 pub fn Uniform.save<T: Owned + Copy + Savable>(self) -> List<u8> {
+  claim envelope.is_intact(result)
+
   envelope.wrap(:uniform, bytes.encode(@convert(item => encode(item))))
 }
 
 // Returns the sampler that was saved. Don't give it random numbers that it has had before.
 pub fn Uniform.restore<T: Owned + Copy + Savable>(saved: [u8]) -> Uniform<T> fails BadSave {
+  claim envelope.is_intact(saved) or fails :damaged
+
   body = envelope.unwrap(:uniform, saved)
   sampler = bytes.try_decode<Uniform<Encoded>>(body) else fail :damaged
   if not sampler.is_possible() { fail :damaged }
@@ -41,11 +45,15 @@ fn Uniform.convert<T: Owned, U: Owned + Copy, E>(self, convert: fn(T) -> U fails
 
 // Returns bytes that `restore` turns back into this sampler. They don't include your generator.
 pub fn Weighted.save<T: Owned + Copy + Savable>(self) -> List<u8> {
+  claim envelope.is_intact(result)
+
   envelope.wrap(:weighted, bytes.encode(@convert(item => encode(item))))
 }
 
 // Returns the sampler that was saved. Don't give it random numbers that it has had before.
 pub fn Weighted.restore<T: Owned + Copy + Savable>(saved: [u8]) -> Weighted<T> fails BadSave {
+  claim envelope.is_intact(saved) or fails :damaged
+
   body = envelope.unwrap(:weighted, saved)
   sampler = bytes.try_decode<Weighted<Encoded>>(body) else fail :damaged
   if not sampler.is_possible() { fail :damaged }
@@ -74,6 +82,8 @@ fn Weighted.convert<T: Owned, U: Owned + Copy, E>(self, convert: fn(T) -> U fail
 pub fn Stratified.save<K: Key + Owned + Copy + Savable, T: Owned + Copy + Savable>(
   self,
 ) -> List<u8> {
+  claim envelope.is_intact(result)
+
   var groups = Map<Encoded, Uniform<Encoded>>()
   for key, group in @groups { groups[encode(key)] = group.convert(item => encode(item)) }
   if groups.size < @groups.size {
@@ -88,6 +98,8 @@ pub fn Stratified.save<K: Key + Owned + Copy + Savable, T: Owned + Copy + Savabl
 pub fn Stratified.restore<K: Key + Owned + Copy + Savable, T: Owned + Copy + Savable>(
   saved: [u8],
 ) -> Stratified<K, T> fails BadSave {
+  claim envelope.is_intact(saved) or fails :damaged
+
   body = envelope.unwrap(:stratified, saved)
   sampler = bytes.try_decode<Stratified<Encoded, Encoded>>(body) else fail :damaged
   if not sampler.is_possible() { fail :damaged }

@@ -42,6 +42,8 @@ BadSave is Shown {
 }
 
 pub fn wrap(kind: Kind, body: [u8]) -> List<u8> {
+  claim holds(result, kind, body)
+
   var saved = copy magic.bytes
   saved.put_le64(u64(body_at + body.size + checksum_size))
   saved.push(current_version)
@@ -53,6 +55,14 @@ pub fn wrap(kind: Kind, body: [u8]) -> List<u8> {
 
 // Returns the body of an intact save of this kind.
 pub fn unwrap(kind: Kind, saved: [u8]) -> [u8] fails BadSave {
+  claim if not is_intact(saved) { fails :damaged }
+  claim if succeeds { holds(saved, kind, result) }
+  claim every body: List<u8> {
+    if holds(saved, kind, body) { succeeds and result == body }
+  }
+
+  claim never panics
+
   if not is_intact(saved) { fail :damaged }
   if saved[version_at] != current_version { fail :unknown_version(saved[version_at]) }
   found = Kind.all.first_where(each => each.code == saved[kind_at]) else fail :damaged
@@ -61,10 +71,40 @@ pub fn unwrap(kind: Kind, saved: [u8]) -> [u8] fails BadSave {
 }
 
 // A checksum alone would now and then match bytes that were cut short or added to.
-fn is_intact(saved: [u8]) -> Bool {
+pub fn is_intact(saved: [u8]) -> Bool {
   checksum_at = saved.size - checksum_size
   checksum_at >= body_at
     and saved.starts_with(magic)
     and saved.le64(length_at) == u64(saved.size)
     and saved.le32(checksum_at) == crc.crc32(0, saved[..checksum_at])
+}
+
+// Whether this is an intact save of today's version, with this kind and body.
+spec fn holds(saved: [u8], kind: Kind, body: [u8]) -> Bool {
+  is_intact(saved)
+    and saved[version_at] == 1
+    and saved[kind_at] == kind.code
+    and saved[body_at..saved.size - checksum_size] == body
+}
+
+// A save can't be cut short or added to, and still look intact.
+pub proof fn resizing_shows(shorter: [u8], longer: [u8]) {
+  require shorter.size < longer.size and shorter == longer[..shorter.size]
+
+  claim not (is_intact(shorter) and is_intact(longer))
+}
+
+// Nor can any one of its bytes be changed.
+pub proof fn changing_a_byte_shows(saved: [u8], changed: [u8], at: Int, byte: u8) {
+  require 0 <= at < saved.size and byte != saved[at] and changed == saved.with_item_at(at, byte)
+
+  claim not (is_intact(saved) and is_intact(changed))
+
+  checksum_at = saved.size - checksum_size
+  if at < checksum_at {
+    crc.crc32_shows_change(0, saved[..checksum_at], at, byte)
+    prove changed[..checksum_at] == saved[..checksum_at].with_item_at(at, byte)
+  } else if checksum_at >= 0 {
+    prove changed[..checksum_at] == saved[..checksum_at]
+  }
 }
