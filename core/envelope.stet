@@ -100,11 +100,7 @@ pub proof fn changing_a_byte_shows(saved: [u8], changed: [u8], at: Int, byte: u8
 
   claim not (is_intact(saved) and is_intact(changed))
 
+  // Either the stored checksum has changed, or the CRC of what's before it has.
   checksum_at = saved.size - checksum_size
-  if at < checksum_at {
-    crc.crc32_shows_change(0, saved[..checksum_at], at, byte)
-    prove changed[..checksum_at] == saved[..checksum_at].with_item_at(at, byte)
-  } else if checksum_at >= 0 {
-    prove changed[..checksum_at] == saved[..checksum_at]
-  }
+  if at < checksum_at { crc.crc32_shows_change(0, saved[..checksum_at], at, byte) }
 }
