@@ -1,0 +1,63 @@
+// Saves that version 1 wrote. Later releases have to go on reading them, so never change these
+// bytes. Saving them again shows that the tickets were read too, while 1 is the current version.
+import codec
+import reservoir { Stratified, Uniform, Weighted }
+
+fn from_base64(lines: [Str]) -> List<u8> {
+  codec.from_base64(lines.join("")) else panic("these saves are in base64")
+}
+
+test "a uniform sampler that's partway through a gap" {
+  saved = from_base64([
+    "UlNWUksAAAAAAAAAAVWDL5bz5xX6GGSCkaWr7QOjAt6s8tZBDOLwBpg8z1wTwEEP4jW4wsWfSxnAQhhS4o+aPL1I",
+    "2RbAGGdHjV/u",
+  ])
+
+  sampler = Uniform<Int>.restore(saved)
+  expect sampler.capacity() == 3 and sampler.seen == 100 and sampler.items_to_skip() == 3
+  expect sampler.items() == [15, 82, 12] and sampler.save() == saved
+}
+
+test "a weighted sampler of capacity 0" {
+  saved = from_base64(["UlNWUiEAAAAAAAAAAVeC2Gnz58Au24KRpavtAGCD1AV+"])
+
+  sampler = Weighted<Text>.restore(saved)
+  expect sampler.capacity() == 0 and sampler.save() == saved
+}
+
+test "a weighted sampler that has room" {
+  saved = from_base64([
+    "UlNWUkoAAAAAAAAAAVeC2Gnz58Aru4KRpavtBaMC3qzy1kJBY+Jl6p62iRSPwEJBYuItG5nI0SCPwEJBYeLLSsRR",
+    "Dh2PwCp62Xc=",
+  ])
+
+  sampler = Weighted<Text>.restore(saved)
+  expect sampler.capacity() == 5 and sampler.items() == ["b", "a", "c"] and sampler.save() == saved
+}
+
+test "a full weighted sampler of huge weights" {
+  saved = from_base64([
+    "UlNWUlUAAAAAAAAAAVeC2Gnz58GWMYLFtbLy4qtHw2zSTwpf4gAAAAAAADBfgpGlq+0CogLerPLWQkFi4qER3lZb",
+    "Lo/AQkFj4uBOxcluO4/AoqDdXw==",
+  ])
+
+  sampler = Weighted<Text>.restore(saved)
+  expect sampler.capacity() == 2 and sampler.weight_to_skip() == 2.2026035215965388e300
+  expect sampler.items() == ["c", "b"] and sampler.save() == saved
+}
+
+data Respondent { id: Int, name: Text }
+
+test "a stratified sampler of records" {
+  saved = from_base64([
+    "UlNWUowAAAAAAAAAAVOCBmSRpWRGRW5vcnRogy+W8+cV+gOCkaWr7QKiAt6s8tZJgt8w2F1CcjIC4kDOwZ1f4+q/",
+    "SYLfMNhdQnIwAOL8qURByAAawANIR2lzbGFuZHODL5bz5xX6AYKRpavtAqEC3qzy1kmC3zDYXUJyMQHiddtEcRd2",
+    "8T8BAtyvbpI=",
+  ])
+
+  sampler = Stratified<Text, Respondent>.restore(saved)
+  expect sampler.groups.map((key, group) => (key, group.seen)) == [("north", 3), ("islands", 1)]
+  expect sampler.items()["north"].map(item => item.name) == ["r0", "r2"]
+  expect sampler.items()["islands"] == [Respondent { id: 1, name: "r1" }]
+  expect sampler.capacity_per_group() == 2 and sampler.save() == saved
+}
