@@ -1,0 +1,44 @@
+// Saves and restores large samplers under a memory limit, and prints how long that took.
+import random
+import reservoir { Stratified, Uniform, Weighted }
+import tasks
+
+const size = 1_000_000
+
+fn report(name: Str, saved: [u8], saved_again: [u8], start: MonotonicTime) {
+  Console.print("{name}: {saved.size.with_commas()} bytes in {Clock.monotonic() - start}")
+  if saved_again != saved { panic("the restored sampler is different") }
+}
+
+fn check_uniform(edit rng: random.Rng) {
+  var sampler = Uniform<Int>.new(size)
+  for item in 0..2 * size { sampler.offer(item, edit rng) }
+  start = Clock.monotonic()
+  saved = sampler.save()
+  report("uniform", saved, Uniform<Int>.restore(saved).save(), start)
+}
+
+fn check_weighted(edit rng: random.Rng) {
+  var sampler = Weighted<Int>.new(size)
+  for item in 0..2 * size { sampler.offer(item, F64(item), edit rng) }
+  start = Clock.monotonic()
+  saved = sampler.save()
+  report("weighted", saved, Weighted<Int>.restore(saved).save(), start)
+}
+
+fn check_stratified(edit rng: random.Rng) {
+  var sampler = Stratified<Int, Int>.new(5)
+  for item in 0..2 * size { sampler.offer(item % (size / 5), item, edit rng) }
+  start = Clock.monotonic()
+  saved = sampler.save()
+  report("stratified", saved, Stratified<Int, Int>.restore(saved).save(), start)
+}
+
+fn main() {
+  tasks.isolated(limits: tasks.Limits { memory: 400 * size }, () => {
+    var rng = random.new(1)
+    check_uniform(edit rng)
+    check_weighted(edit rng)
+    check_stratified(edit rng)
+  })
+}
