@@ -1,5 +1,5 @@
 # reservoir
-A Stet package that keeps a random sample of a fixed size from a stream of unknown length: uniformly, by weight, or within each group. Samplers can skip ahead to their next pick, and merge.
+A Stet package that keeps a random sample of a fixed size from a stream of unknown length: uniformly, by weight, or within each group. Samplers can skip ahead to their next pick, merge, and be saved as bytes.
 
 Add it with `stet add PATH/TO/THIS/FOLDER local/reservoir`. demo/main.stet is a longer program to start from.
 
@@ -32,6 +32,7 @@ fn main() {
 | Counts | `size()`, `capacity()`, `seen` | `size()`, `capacity()` | `seen(group)`, `capacity_per_group()`, and each group's sampler in `groups` |
 | Skip ahead | `items_to_skip()`, `skip(count)` | `weight_to_skip()`, `skip(weight)` | |
 | Merge | `merge(other, edit rng)` | the same | the same |
+| Save | `save()`, `Uniform<T>.restore(saved)` | the same | the same |
 
 - **Random numbers** come from a `random.Rng`, or from any type of yours that has a line for the `Source` trait, whose one method returns 64 random bits.
 - **Weights** can be any finite F64 from 0 up. A negative, infinite or NaN one fails with `BadWeight`. An item that weighs 0 is never picked, even if there's room.
@@ -70,6 +71,79 @@ fn sample_files(sizes: [F64], edit rng: random.Rng) -> Weighted<Text> {
 
 The streams must be separate, and the random numbers independent: each sampler's, and those that you pass to `merge` and use after it. **Using a seed's numbers twice gives a biased sample,** and `merge` doesn't detect that. Share one generator, or give each worker its own `random.stream(seed, worker_number)` and merge with a stream that no worker had. Don't merge with `random.new(seed)`, which is the same as stream 0.
 
+## Saving and restoring
+`save()` returns bytes for you to store or send, and leaves the sampler as it was. `restore` makes the same sampler from them, in any run or on any machine. Neither takes random numbers. The bytes carry a version, and later releases will go on reading today's.
+
+Your generator isn't saved. **Restarting with the same seed biases the sample,** since its numbers are used twice. So give each run a new seed, as this does:
+
+```stet
+import io
+import random
+import local/reservoir { Uniform }
+
+fn load() -> Uniform<Text> {
+  saved = io.read("sample.bin") catch e {
+    if e.reason is :missing { return Uniform.new(3) }
+    fail e
+  }
+
+  Uniform<Text>.restore(saved)
+}
+
+fn main() {
+  var rng = random.new(Random.bytes(8).load_le64(0)), sampler = load()
+  for _ in 0..1000 { sampler.offer("request {sampler.seen}", edit rng) }
+  io.save("sample.bin", sampler.save())
+  Console.print("Of {sampler.seen} so far: {sampler.items()}")
+}
+```
+
+To sample several machines, merge one save from each. **Merging two saves of one stream counts its items twice,** and `merge` doesn't detect that. So take only each machine's latest save, and start from an empty sampler each time that you merge them.
+
+```stet
+import random
+import local/reservoir { Uniform }
+
+data Request { machine: Int, id: Int }
+
+// Each machine runs this with its own number, and sends back the bytes.
+fn gather(seed: u64, machine: Int, request_count: Int) -> List<u8> {
+  var rng = random.stream(seed, machine), sampler = Uniform<Request>.new(3)
+  for id in 0..request_count { sampler.offer(Request { machine, id }, edit rng) }
+  sampler.save()
+}
+
+fn main() {
+  seed = Random.bytes(8).load_le64(0)
+  saves = [gather(seed, 0, 10), gather(seed, 1, 5000), gather(seed, 2, 300)]
+
+  // No machine had this stream.
+  var rng = random.stream(seed, saves.size), merged = Uniform<Request>.new(3)
+  for saved in saves { merged.merge(Uniform<Request>.restore(saved), edit rng) }
+  Console.print("Of {merged.seen} in all: {merged.items()}")
+}
+```
+
+`restore` fails with a `BadSave`, which prints as a sentence:
+
+| Case | The bytes |
+|-|-|
+| `:damaged` | Were cut short, added to or changed, were never a save, or describe an impossible sampler |
+| `:unknown_version(version)` | Are an intact save of a version that this release doesn't know |
+| `:other_kind(kind)` | Are an intact save of another kind of sampler |
+| `:wrong_types` | Have items or keys that can't be read as the types that you asked for |
+
+The checksum only catches accidents, so anyone can forge a possible sampler. That includes one whose count is already 2^63 - 1, which panics at the next offer like any other.
+
+**Which types can be saved.** Numbers, text, `data` records, variants, and lists, tuples and Maps of them need nothing from you. A record with private fields needs the line `T is Bytes`, and generic code can ask for `T: Owned + Copy + Savable`. A type that can't be copied, or that contains itself, can be sampled, but saving it doesn't compile. If your line for Bytes skips a field, that field is lost, and `save` panics if that leaves two groups with the same key.
+
+**Mix-ups that go undetected.** A save doesn't name its types, so it's restored as any that its values fit:
+- An empty sample can be restored with any item type, and a sampler with no groups with any key type.
+- Integers of any width, Bools, Chars, Decimals, Durations, Moments and dates are all saved as whole numbers. An Int of 1 can come back as `true`, as a microsecond or as 0.01.
+- Text passes for a list of bytes, and those for text if they're UTF-8. An F32 passes for an F64, a `T` for a `T?` and back, and a refined or distinct type for the one beneath it. Lists, Sets, tuples and Maps can pass for each other.
+- Records and variants are matched by 16-bit hashes of their fields' and cases' names, and not by their own. A field that wasn't saved is filled in if it's optional or has a default.
+- Nothing shows that a unit or a meaning has changed. For that, give your record a new `version` and an `upgrade` (`stet doc HOW.migrate`), which `restore` applies.
+
 ## What's proved
 For calls that return, whatever the random numbers are:
 - A sample has only items that were offered, each at most as often as it was offered. It's never over its capacity, and nothing is dropped while there's room, apart from items that weigh 0, which are never picked. That holds through merges too.
@@ -80,8 +154,11 @@ For calls that return, whatever the random numbers are:
 - Bad weights, skips and merges are refused and change nothing, and no others are refused. A `BadWeight` holds the weight that was refused.
 - Every sampler gives each pick a random ticket, and keeps them in a lottery, or one for each group. `offer` drops the highest ticket to make room, `merge` keeps the lowest of both sides, and `items` goes from the lowest ticket up. Drawing the tickets is only tested, and so is that `offer_all` picks just what `offer` would.
 - A sampler holds nothing but its sample, a ticket for each item and a few numbers, and a stratified one holds those and a key for each group. How many bytes that takes is only tested.
+- A save that's cut short, added to or changed in any one byte is refused as damaged.
+- No bytes make `restore` panic or run forever, apart from running out of memory. A sampler that it accepts is within its capacity, and has counts that fit its items.
+- If a uniform or weighted sampler's save is accepted, it has the original's capacity, counts and amount to skip. That it's accepted is only tested, and so is getting back the items, the tickets and a stratified sampler's groups.
 
-The proofs are checked with Int or the demo's record as the item type, and mostly with a `random.Rng`. The code never looks inside an item. What a sampler holds, and the laws about skipping in proved.stet, are proved for Int alone.
+The proofs are checked with Int or the demo's record as the item type, and mostly with a `random.Rng`. The code never looks inside an item. What a sampler holds, and the laws about skipping and restoring in proved.stet, are proved for Int alone.
 
 ## What's only tested
 - **The odds,** and so how long each gap between picks is. They're only as exact as F64 arithmetic and 52 random bits a draw.
@@ -89,10 +166,15 @@ The proofs are checked with Int or the demo's record as the item type, and mostl
   - Those can miss a bias of about 1%. So each sampler also goes through generated steps beside a slow, plain one that gets the same random numbers, at capacities up to 350 (40 for groups). The samples have to be the same, and the uniform and weighted samplers' gaps have to agree to one part in a billion. That also checks how many random numbers a pick takes.
   - Skipping the total weight of several items is compared with offering them, seed for seed.
 - **The bytes that a sampler takes:** they follow its size and not its capacity, in each group, and a full sampler doesn't grow, whatever is offered, skipped or merged. Tests count the bytes allocated, and a script runs streams of 20 million items under a memory limit.
+- **That restoring changes nothing.** Each sampler goes through generated steps beside one that's saved and restored before every step, with equal tickets and extreme weights and luck. Saves of version 1 are kept, and have to go on being read.
+- **That a forged sampler is safe to use.** Tests change each byte of a save under a good checksum, and use whatever is accepted. They also try samplers at and beyond the limits on tickets and gaps, which were worked out by hand in core/limits.stet.
+- **The reason that a save is refused for,** unless it's one of those proved above.
+- **A save's size, and the memory that restoring takes,** even when the bytes state huge sizes. A script saves and restores a million items under a memory limit, and another runs this page's programs.
 
 ## What's checked at run time
 These panic if they fail. Tests try them with extreme weights and random numbers.
 - The floating-point arithmetic never gives a NaN or an infinity where a number is needed, or a negative gap.
-- A uniform sampler's count, or a group's, stays within 2^63 - 1.
+- An offer doesn't take a uniform sampler's count, or a group's, past 2^63 - 1.
+- No two groups' keys are saved as the same bytes.
 
-The times under Cost were measured by hand, and nothing checks them.
+The times under Cost were measured by hand, and nothing checks them. Nor does anything check that restoring takes time in proportion to the bytes, which was measured up to 20 million items.

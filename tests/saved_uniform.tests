@@ -111,6 +111,7 @@ expect Uniform<Int>.restore(forgery.seal('U', "anything", version: 2)) fails :un
 data Request { id: Int, path: Text }
 data Reply { id: Int, status: Int }
 data Visit { path: Text, id: u8, referrer: Text? }
+type Dollars = Decimal(2)
 
 test "items that can't be read as the type asked for are refused" {
   requests = save_of(2, [Request { id: 1, path: "/" }])
@@ -132,9 +133,15 @@ test "types that are written alike can be mixed up" {
   expect Uniform<u8>.restore(one).items() == [1]
   expect Uniform<Bool>.restore(one).items() == [true]
   expect Uniform<Duration>.restore(one).items() == [1us]
+  expect "{Uniform<Dollars>.restore(one).items()}" == "[0.01]"
   expect Uniform<Int?>.restore(one).items() == [some(1)]
   expect Uniform<F64>.restore(save_of<F32>(2, [1.5])).items() == [1.5]
   expect Uniform<List<u8>>.restore(save_of<Text>(2, ["a"])).items() == [[97]]
+
+  pair = save_of<List<Text>>(2, [["a", "b"]])
+  expect Uniform<(Text, Text)>.restore(pair).items() == [("a", "b")]
+  expect Uniform<Set<Text>>.restore(pair).items()[0].size == 2
+  expect Uniform<Map<Text, Text>>.restore(pair).items()[0]["a"] == "b"
 }
 
 data PriceV1 is Bytes { amount: u32 }
