@@ -155,7 +155,7 @@ For calls that return, whatever the random numbers are:
 - Every sampler gives each pick a random ticket, and keeps them in a lottery, or one for each group. `offer` drops the highest ticket to make room, `merge` keeps the lowest of both sides, and `items` goes from the lowest ticket up. Drawing the tickets is only tested, and so is that `offer_all` picks just what `offer` would.
 - A sampler holds nothing but its sample, a ticket for each item and a few numbers, and a stratified one holds those and a key for each group. How many bytes that takes is only tested.
 - A save that's cut short, added to or changed in any one byte is refused as damaged.
-- No bytes make `restore` panic or run forever, apart from running out of memory. A sampler that it accepts is within its capacity, and has counts that fit its items.
+- With Ints for items and keys, no bytes make `restore` panic or run forever, apart from running out of memory. Other types are only tested, and code of yours that checks or upgrades a value could still panic. A sampler that `restore` accepts is within its capacity, and has counts that fit its items.
 - If a uniform or weighted sampler's save is accepted, it has the original's capacity, counts and amount to skip. That it's accepted is only tested, and so is getting back the items, the tickets and a stratified sampler's groups.
 
 The proofs are checked with Int or the demo's record as the item type, and mostly with a `random.Rng`. The code never looks inside an item. What a sampler holds, and the laws about skipping and restoring in proved.stet, are proved for Int alone.
