@@ -1,8 +1,7 @@
 # Notes
 
 ## Open questions about the spec
-- Does "plain records" include a type that contains itself, such as a tree? We assume not, so saving one is a compile error. Allowing it would give every `save` a failure to handle, for items that are nested too deeply to read back.
-- How exactly must an impossible sampler be spotted? We refuse any ticket or gap that's beyond what the most extreme weights and luck can give, with a margin for rounding. We don't work out whether this very count of items could have led to it.
+- Is it acceptable that a sampler which has dropped items can't be given a larger capacity? The ticket allows any capacity, but the dropped items are gone. Filling the new room with later items would favor them (against rules 1 and 2), and leaving it empty would drop items while there's room (against rule 3). So we refuse just those changes. A server that raises its sample size has to keep the old size or start a new sample.
 
 ## Rules that must always hold
 1. In a uniform sample, no set of items is likelier than another of the same size.
@@ -15,6 +14,8 @@
 8. Saving and restoring, at any point and however often, never changes my sample or what it picks next.
 9. No bytes can crash my program: I get a refusal, or a sampler that's as safe to use as any other. Restoring takes time and memory that follow the bytes' length.
 10. Later releases go on reading today's saves.
+11. A change of capacity happens in full, in every group, or leaves my sampler as it was.
+12. Changing the capacity never changes a count.
 
 ## Other rules
 - A weight of -0 counts as 0.
@@ -24,3 +25,9 @@
 - A save of a known version that names no known kind is damaged.
 - A save holds each item and key as a run of bytes. If those can't be read, that counts as the wrong type, even if no type could read them.
 - If two keys were saved differently but are equal as the type asked for, that counts as the wrong type, and not as one group twice.
+- A type that contains itself needn't be savable.
+- A save's tickets and gaps are checked against the widest possible range, and not against what its count could have led to.
+- A smaller capacity keeps the items that would have been listed first, in that order, even if tickets are equal. It frees the memory of the rest.
+- A larger capacity is refused if the sampler, or any of its groups, has dropped an item: by passing over it, skipping it, replacing it, or losing it in a merge or to a smaller capacity. A sampler that's exactly full can still grow, and items that weigh 0 don't count as dropped.
+- A refused change of capacity takes no random numbers. Nor does setting the capacity that a sampler already has, which changes nothing.
+- A save of version 1 doesn't say whether a full weighted sampler has dropped an item, so it's taken to have. One that's full and has dropped nothing is saved as version 2. Every other sampler is saved as version 1, which earlier releases can read.
