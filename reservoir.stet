@@ -66,3 +66,17 @@ CountOverflow is Shown {
 fn check_counts(seen: Int, other_seen: Int) fails CountOverflow {
   if seen.checked_add(other_seen) is none { fail CountOverflow { seen, other_seen } }
 }
+
+// A larger capacity was refused, because the sampler has dropped items that a larger sample might
+// keep. Filling the new room from the rest of the stream would bias the sample toward later items.
+pub data CannotGrow { capacity: Size, new_capacity: Size }
+
+CannotGrow is Shown {
+  fn text(self) -> Text {
+    "can't raise the capacity from {@capacity} to {@new_capacity} once items may have been dropped"
+  }
+}
+
+fn check_growth(capacity: Size, new_capacity: Size, has_dropped: Bool) fails CannotGrow {
+  if new_capacity > capacity and has_dropped { fail CannotGrow { capacity, new_capacity } }
+}

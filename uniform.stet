@@ -158,6 +158,20 @@ pub fn Uniform.merge(edit self, take other: Uniform<T>, edit source: any Source)
   @next_pick = draw_next_pick(@lottery, @seen, edit source)
 }
 
+// Changes the capacity, as if the sampler had always had the new one. If its items don't all fit,
+// it keeps those that `items` lists first. It can only grow while it holds every item of its
+// stream.
+pub fn Uniform.set_capacity(edit self, capacity: Size, edit source: any Source) fails CannotGrow {
+  if capacity == @capacity() { return }
+  check_growth(@capacity(), capacity, @has_dropped())
+  @lottery.set_capacity(capacity)
+
+  // The old gap was drawn for another cutoff. Gaps have no memory, so a new one is just as fair.
+  @next_pick = draw_next_pick(@lottery, @seen, edit source)
+}
+
+fn Uniform.has_dropped(self) -> Bool { @seen > @size() }
+
 // Returns the sample in random order, so its first few items are a uniform sample too. If you go on
 // using the sampler, the items are copied, and otherwise they're moved.
 pub fn Uniform.items(take self) -> List<T> {

@@ -117,6 +117,22 @@ pub fn Lottery.absorb(edit self, take other: Lottery<T>) {
   }
 }
 
+// Changes the capacity. If the items don't all fit, it keeps those that `into_items` lists first.
+pub fn Lottery.set_capacity(edit self, capacity: Size) {
+  if @entries.size > capacity {
+    var entries = replace(edit @entries, Heap()).into_list()
+    entries.sort_by(entry => entry.ticket)
+    entries.truncate(capacity)
+    entries.shrink_to_fit()
+
+    // This order is already a heap's, so equal tickets go on being listed as they were.
+    entries.sort_with(is_higher)
+    @entries = Heap.of(entries, is_higher)
+  }
+
+  @capacity = capacity
+}
+
 // Returns the items, from the lowest ticket to the highest.
 pub fn Lottery.into_items(take self) -> List<T> {
   claim result.size == (old self).size()

@@ -38,3 +38,17 @@ test "two lotteries make the one of both lists" (
   lottery.absorb(lottery_of(capacity, b))
   expect lottery.into_items() == (a + b).sorted().first_items(capacity)
 }
+
+test "a new capacity keeps the start of the list, even among equal tickets" (
+  numbers: List<u8>,
+  capacity: u8,
+) {
+  distinct_tickets = each(1, 3, 256)
+  var lottery = Lottery<Int>.new(numbers.size)
+  for item, number in numbers { lottery.admit(F64(Int(number) % distinct_tickets), item) }
+  listed = lottery.into_items()
+  new_capacity = Int(capacity) % (numbers.size + 2)
+  lottery.set_capacity(new_capacity)
+  expect lottery.capacity == new_capacity
+  expect lottery.into_items() == listed.first_items(new_capacity)
+}
