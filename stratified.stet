@@ -166,6 +166,19 @@ fn Stratified.merge_group(edit self, group: K, take sampler: Uniform<T>, edit so
   @groups.get_or_insert(group, Uniform.new(@capacity)).merge(sampler, edit source)
 }
 
+// Changes the capacity of every group, including those that appear later. A group whose items don't
+// all fit keeps those that `items` lists first. It can only grow while no group has dropped an
+// item.
+pub fn Stratified.set_capacity(edit self, capacity: Size, edit source: any Source)
+    fails CannotGrow {
+  if capacity == @capacity { return }
+
+  // Every group is checked before any is changed, so that a refusal changes nothing.
+  check_growth(@capacity, capacity, @groups.any((_, sampler) => sampler.has_dropped()))
+  for _, edit sampler in @groups { sampler.set_capacity(capacity, edit source) }
+  @capacity = capacity
+}
+
 // Returns each group's sample, in random order. If you go on using the sampler, the items are
 // copied, and otherwise they're moved.
 pub fn Stratified.items(take self) -> Map<K, List<T>> {
