@@ -10,7 +10,7 @@ pub trait Savable = encoding.Savable
 
 // These lines are private, so that only `restore` can make a sampler from bytes.
 Uniform<T: Owned + Copy + Savable> is Savable
-Weighted<T: Owned + Copy + Savable> is Savable
+SavedWeighted is Savable
 Stratified<K: Key + Owned + Copy + Savable, T: Owned + Copy + Savable> is Savable
 
 // Returns bytes that `restore` turns back into this sampler. They don't include your generator.
@@ -43,11 +43,17 @@ fn Uniform.convert<T: Owned, U: Owned + Copy, E>(self, convert: fn(T) -> U fails
   Uniform<U> { lottery: @lottery.convert(convert), seen: @seen, next_pick: @next_pick }
 }
 
+// The body of a weighted sampler's save.
+type SavedWeighted { lottery: Lottery<Encoded>, gap: Gap }
+  claim if @lottery.size() < @lottery.capacity { @gap is :closed }
+  claim if @lottery.capacity == 0 { @gap is :endless }
+
 // Returns bytes that `restore` turns back into this sampler. They don't include your generator.
 pub fn Weighted.save<T: Owned + Copy + Savable>(self) -> List<u8> {
   claim envelope.is_intact(result)
 
-  envelope.wrap(:weighted, bytes.encode(@convert(item => encode(item))))
+  sampler = SavedWeighted { lottery: @lottery.convert(item => encode(item)), gap: @gap }
+  envelope.wrap(:weighted, bytes.encode(sampler))
 }
 
 // Returns the sampler that was saved. Don't give it random numbers that it has had before.
@@ -55,27 +61,23 @@ pub fn Weighted.restore<T: Owned + Copy + Savable>(saved: [u8]) -> Weighted<T> f
   claim envelope.is_intact(saved) or fails :damaged
 
   body = envelope.unwrap(:weighted, saved)
-  sampler = bytes.try_decode<Weighted<Encoded>>(body) else fail :damaged
+  sampler = bytes.try_decode<SavedWeighted>(body) else fail :damaged
   if not sampler.is_possible() { fail :damaged }
-  sampler.convert(item => decode<T>(item))
+  Weighted { lottery: sampler.lottery.convert(item => decode<T>(item)), gap: sampler.gap }
 }
 
-fn Weighted.is_possible(self) -> Bool {
+fn SavedWeighted.is_possible(self) -> Bool {
   match @gap {
     :closed => {
-      @size() < @capacity() and limits.weighted.allow(@lottery, -F64.infinity(), is_endless: false)
+      @lottery.size() < @lottery.capacity
+        and limits.weighted.allow(@lottery, -F64.infinity(), is_endless: false)
     }
-    :endless => @capacity() == 0
+    :endless => @lottery.capacity == 0
     :drawn(gap) => {
       is_endless = gap.log2() >= limits.weighted.endless
       gap.has_known_unit() and limits.weighted.allow(@lottery, gap.log2(), is_endless)
     }
   }
-}
-
-fn Weighted.convert<T: Owned, U: Owned + Copy, E>(self, convert: fn(T) -> U fails E) -> Weighted<U>
-    fails E {
-  Weighted<U> { lottery: @lottery.convert(convert), gap: @gap }
 }
 
 // Returns bytes that `restore` turns back into this sampler. They don't include your generator.
