@@ -22,7 +22,7 @@
 - A stratified sample is uniform in each group, with one capacity for all groups.
 - A refused merge takes no random numbers. If the capacities differ and a count would overflow too, it's refused for its capacity.
 - If there are several reasons to refuse a save, the first of these is given: a bad length or checksum, an unknown version, another kind, an impossible sampler, the wrong types.
-- A save of a known version that names no known kind is damaged.
+- A save of version 1 that names no known kind is damaged. Version 2 is only known for a weighted sampler.
 - A save holds each item and key as a run of bytes. If those can't be read, that counts as the wrong type, even if no type could read them.
 - If two keys were saved differently but are equal as the type asked for, that counts as the wrong type, and not as one group twice.
 - A type that contains itself needn't be savable.

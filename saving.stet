@@ -43,7 +43,8 @@ fn Uniform.convert<T: Owned, U: Owned + Copy, E>(self, convert: fn(T) -> U fails
   Uniform<U> { lottery: @lottery.convert(convert), seen: @seen, next_pick: @next_pick }
 }
 
-// The body of a weighted sampler's save.
+// The body of a weighted sampler's save. In version 1, a sampler that's full is taken to have
+// dropped items. Version 2 has the same body, and says that it hasn't.
 type SavedWeighted { lottery: Lottery<Encoded>, gap: Gap }
   claim if @lottery.size() < @lottery.capacity { @gap is :closed }
   claim if @lottery.capacity == 0 { @gap is :endless }
@@ -53,7 +54,10 @@ pub fn Weighted.save<T: Owned + Copy + Savable>(self) -> List<u8> {
   claim envelope.is_intact(result)
 
   sampler = SavedWeighted { lottery: @lottery.convert(item => encode(item)), gap: @gap }
-  envelope.wrap(:weighted, bytes.encode(sampler))
+
+  // Earlier releases only read version 1, so that's used whenever it says enough.
+  version: u8 = if @lottery.is_full() and not @has_dropped { 2 } else { 1 }
+  envelope.wrap(:weighted, bytes.encode(sampler), version)
 }
 
 // Returns the sampler that was saved. Don't give it random numbers that it has had before.
@@ -63,14 +67,17 @@ pub fn Weighted.restore<T: Owned + Copy + Savable>(saved: [u8]) -> Weighted<T> f
   body = envelope.unwrap(:weighted, saved)
   sampler = bytes.try_decode<SavedWeighted>(body) else fail :damaged
   if not sampler.is_possible() { fail :damaged }
-  Weighted { lottery: sampler.lottery.convert(item => decode<T>(item)), gap: sampler.gap }
+  Weighted {
+    lottery: sampler.lottery.convert(item => decode<T>(item)),
+    gap: sampler.gap,
+    has_dropped: sampler.lottery.is_full() and envelope.version_of(saved) == 1,
+  }
 }
 
 fn SavedWeighted.is_possible(self) -> Bool {
   match @gap {
     :closed => {
-      @lottery.size() < @lottery.capacity
-        and limits.weighted.allow(@lottery, -F64.infinity(), is_endless: false)
+      not @lottery.is_full() and limits.weighted.allow(@lottery, -F64.infinity(), is_endless: false)
     }
     :endless => @lottery.capacity == 0
     :drawn(gap) => {

@@ -2,14 +2,24 @@ part of reservoir
 
 // A sample with the odds of drawing items one by one, without replacement, each in proportion to
 // its weight.
-pub type Weighted<T: Owned> { lottery: Lottery<T>, gap: Gap }
-  claim if @lottery.size() < @lottery.capacity { @gap is :closed }
+pub type Weighted<T: Owned> {
+  lottery: Lottery<T>,
+  gap: Gap,
+
+  // Whether the stream has had an item that weighs more than 0 and isn't in the sample.
+  has_dropped: Bool,
+}
+  claim if @lottery.size() < @lottery.capacity { @gap is :closed and not @has_dropped }
   claim if @lottery.capacity == 0 { @gap is :endless }
 
-// It holds nothing but its lottery and its gap, however long the stream is.
+// It holds nothing but its lottery, its gap and one flag, however long the stream is.
 claim every a: Weighted<Int> {
   every b: Weighted<Int> {
-    if identical(a.lottery, b.lottery) and identical(a.gap, b.gap) { identical(a, b) }
+    if identical(a.lottery, b.lottery)
+        and identical(a.gap, b.gap)
+        and a.has_dropped == b.has_dropped {
+      identical(a, b)
+    }
   }
 }
 
@@ -27,7 +37,11 @@ pub fn Weighted.new(capacity: Size) -> Weighted<T> {
   claim result.capacity() == capacity and result.size() == 0
   claim every x: T { result.copies_of(x) == 0 }
 
-  Weighted { lottery: Lottery.new(capacity), gap: if capacity == 0 { :endless } else { :closed } }
+  Weighted {
+    lottery: Lottery.new(capacity),
+    gap: if capacity == 0 { :endless } else { :closed },
+    has_dropped: false,
+  }
 }
 
 pub fn Weighted.capacity(self) -> Size { @lottery.capacity }
@@ -77,10 +91,11 @@ pub fn Weighted.offer(
 
   checked = Weight.of(weight) else fail BadWeight { weight }
   if checked <= @gap.weight() {
-    @gap.shorten(checked)
+    @pass_over(checked)
     return false
   }
 
+  if @lottery.is_full() { @has_dropped = true }
   @lottery.admit(tickets.draw_under(@lottery.cutoff(), weight, source.next_bits()), item)
   @gap = draw_gap(@lottery, edit source)
   true
@@ -109,7 +124,14 @@ pub fn Weighted.skip(edit self, weight: F64) fails BadWeight | BadSkip {
 
   checked = Weight.of(weight) else fail BadWeight { weight }
   if checked > @gap.weight() { fail BadSkip.past_next_pick }
-  @gap.shorten(checked)
+  @pass_over(checked)
+}
+
+fn Weighted.pass_over(edit self, weight: Weight) {
+  proved require weight <= @gap.weight()
+
+  @gap.shorten(weight)
+  if weight > 0.0 { @has_dropped = true }
 }
 
 // Takes in a sampler of a separate stream, as if this one had been offered both streams. It can
@@ -135,6 +157,7 @@ pub fn Weighted.merge(edit self, take other: Weighted<T>, edit source: any Sourc
   claim if succeeds { @lottery.has_lowest_of(old @lottery, old other.lottery) }
 
   check_capacities(@capacity(), other.capacity())
+  if other.has_dropped or @size() + other.size() > @capacity() { @has_dropped = true }
   @lottery.absorb(take other.lottery)
 
   // The old gap was drawn for a higher cutoff. Gaps have no memory, so a new one is just as fair.

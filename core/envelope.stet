@@ -14,13 +14,11 @@ const kind_at = 13
 const body_at = 14
 const checksum_size = 4
 
-const current_version: u8 = 1
-
-// Which sampler a save holds.
-pub table Kind | code: u8 {
-  uniform      | 'U'
-  weighted     | 'W'
-  stratified   | 'S'
+// Which sampler a save holds. Its versions run from 1 to the latest.
+pub table Kind | code: u8 | latest_version: u8 {
+  uniform      | 'U'      | 1
+  weighted     | 'W'      | 2
+  stratified   | 'S'      | 1
 }
 
 // Why some bytes weren't restored.
@@ -41,12 +39,14 @@ BadSave is Shown {
   }
 }
 
-pub fn wrap(kind: Kind, body: [u8]) -> List<u8> {
-  claim holds(result, kind, body)
+pub fn wrap(kind: Kind, body: [u8], version: u8 = 1) -> List<u8> {
+  proved require 1 <= version <= kind.latest_version
+
+  claim holds(result, kind, body) and version_of(result) == version
 
   var saved = copy magic.bytes
   saved.put_le64(u64(body_at + body.size + checksum_size))
-  saved.push(current_version)
+  saved.push(version)
   saved.push(kind.code)
   saved.extend(body)
   saved.put_le32(crc.crc32(0, saved))
@@ -64,10 +64,20 @@ pub fn unwrap(kind: Kind, saved: [u8]) -> [u8] fails BadSave {
   claim never panics
 
   if not is_intact(saved) { fail :damaged }
-  if saved[version_at] != current_version { fail :unknown_version(saved[version_at]) }
-  found = Kind.all.first_where(each => each.code == saved[kind_at]) else fail :damaged
+  version = version_of(saved)
+  named = Kind.all.first_where(each => each.code == saved[kind_at])
+  latest_version = named?.latest_version else 1
+  if version < 1 or version > latest_version { fail :unknown_version(version) }
+  found = named else fail :damaged
   if found != kind { fail :other_kind(found) }
   saved[body_at..saved.size - checksum_size]
+}
+
+// Returns the version of an intact save.
+pub fn version_of(saved: [u8]) -> u8 {
+  proved require saved.size > version_at
+
+  saved[version_at]
 }
 
 // A checksum alone would now and then match bytes that were cut short or added to.
@@ -79,10 +89,10 @@ pub fn is_intact(saved: [u8]) -> Bool {
     and saved.le32(checksum_at) == crc.crc32(0, saved[..checksum_at])
 }
 
-// Whether this is an intact save of today's version, with this kind and body.
+// Whether this is an intact save of a known version, with this kind and body.
 spec fn holds(saved: [u8], kind: Kind, body: [u8]) -> Bool {
   is_intact(saved)
-    and saved[version_at] == 1
+    and 1 <= saved[version_at] <= kind.latest_version
     and saved[kind_at] == kind.code
     and saved[body_at..saved.size - checksum_size] == body
 }

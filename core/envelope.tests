@@ -15,8 +15,8 @@ fn refusal(kind: Kind, saved: [u8]) -> BadSave? {
 }
 
 // Changes one byte of a save, and gives it a checksum to match.
-fn forged(at: Int, byte: u8) -> List<u8> {
-  var saved = wrap(:uniform, "body")
+fn forged(at: Int, byte: u8, kind: Kind = :uniform) -> List<u8> {
+  var saved = wrap(kind, "body")
   saved[at] = byte
   saved.truncate(saved.size - checksum_size)
   saved.put_le32(crc.crc32(0, saved))
@@ -26,6 +26,15 @@ fn forged(at: Int, byte: u8) -> List<u8> {
 test "an intact save of an unknown version is refused for that, whatever its kind" {
   version: u8 = each(0, 2, 255)
   expect refusal(each(Kind.all), forged(version_at, version)) == :unknown_version(version)
+}
+
+test "a weighted sampler's save has a version 2, and no later one" {
+  saved = wrap(:weighted, "body", version: 2)
+  expect unwrap(:weighted, saved) == "body".bytes and version_of(saved) == 2
+  expect refusal(each(Kind.uniform, Kind.stratified), saved) == :other_kind(:weighted)
+
+  version: u8 = each(0, 3, 255)
+  expect refusal(:weighted, forged(version_at, version, :weighted)) == :unknown_version(version)
 }
 
 test "a good checksum doesn't make up for a bad start, length or kind" {

@@ -39,6 +39,8 @@ pub fn Lottery.new(capacity: Size) -> Lottery<T> { Lottery { capacity, entries: 
 
 pub fn Lottery.size(self) -> Size { @entries.size }
 
+pub fn Lottery.is_full(self) -> Bool { @entries.size == @capacity }
+
 // Returns the number that a ticket has to be under to get in. That's infinity while there's room,
 // and minus infinity if the capacity is 0.
 pub fn Lottery.cutoff(self) -> F64 {

@@ -39,6 +39,14 @@ test "another kind or type is refused as that" {
   expect Weighted<Int>.restore(saved_uniform.save_of(5, [10, 20, 30])) fails :other_kind(:uniform)
 }
 
+test "only a sampler that's full and has dropped nothing is saved as version 2" {
+  (capacity, count, version) = each((2, 1, 1), (2, 2, 2), (2, 3, 1), (0, 0, 2), (0, 1, 1))
+  var rng = random.new(1)
+  saved = weighted.sampler_of(capacity, 0, List.filled(count, 1.0), edit rng).save()
+  version_at = 12
+  expect saved[version_at] == version and Weighted<Int>.restore(saved).save() == saved
+}
+
 const large_unit = 1.0.ldexp(500)
 
 const impossible: List<forgery.WeightedFields> = [
