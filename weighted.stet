@@ -164,6 +164,19 @@ pub fn Weighted.merge(edit self, take other: Weighted<T>, edit source: any Sourc
   @gap = draw_gap(@lottery, edit source)
 }
 
+// Changes the capacity, as if the sampler had always had the new one. If its items don't all fit,
+// it keeps those that `items` lists first. It can only grow while it holds every item of its stream
+// that weighs more than 0.
+pub fn Weighted.set_capacity(edit self, capacity: Size, edit source: any Source) fails CannotGrow {
+  if capacity == @capacity() { return }
+  check_growth(@capacity(), capacity, @has_dropped)
+  if @size() > capacity { @has_dropped = true }
+  @lottery.set_capacity(capacity)
+
+  // The old gap was drawn for another cutoff. Gaps have no memory, so a new one is just as fair.
+  @gap = draw_gap(@lottery, edit source)
+}
+
 // Returns the sample in the order of the draws, so its first few items are a weighted sample too.
 // If you go on using the sampler, the items are copied, and otherwise they're moved.
 pub fn Weighted.items(take self) -> List<T> {
