@@ -1,9 +1,11 @@
 // Saves that version 1 wrote. Later releases have to go on reading them, so never change these
-// bytes. Saving them again shows that the tickets were read too, while 1 is the current version.
+// bytes. Saving them again shows that the tickets were read too, while they're written as
+// version 1.
 import codec
-import reservoir { Stratified, Uniform, Weighted }
+import random
+import reservoir { CannotGrow, Stratified, Uniform, Weighted }
 
-fn from_base64(lines: [Str]) -> List<u8> {
+pub fn from_base64(lines: [Str]) -> List<u8> {
   codec.from_base64(lines.join("")) else panic("these saves are in base64")
 }
 
@@ -31,8 +33,11 @@ test "a weighted sampler that has room" {
     "Dh2PwCp62Xc=",
   ])
 
-  sampler = Weighted<Text>.restore(saved)
+  var rng = random.new(1), sampler = Weighted<Text>.restore(saved)
   expect sampler.capacity() == 5 and sampler.items() == ["b", "a", "c"] and sampler.save() == saved
+
+  sampler.set_capacity(6, edit rng)
+  expect sampler.capacity() == 6 and sampler.items() == ["b", "a", "c"]
 }
 
 test "a full weighted sampler of huge weights" {
@@ -41,9 +46,13 @@ test "a full weighted sampler of huge weights" {
     "Lo/AQkFj4uBOxcluO4/AoqDdXw==",
   ])
 
-  sampler = Weighted<Text>.restore(saved)
+  var rng = random.new(1), sampler = Weighted<Text>.restore(saved)
   expect sampler.capacity() == 2 and sampler.weight_to_skip() == 2.2026035215965388e300
   expect sampler.items() == ["c", "b"] and sampler.save() == saved
+
+  expect sampler.set_capacity(3, edit rng) fails CannotGrow { .. }
+  sampler.set_capacity(1, edit rng)
+  expect sampler.items() == ["c"]
 }
 
 data Respondent { id: Int, name: Text }
