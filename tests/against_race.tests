@@ -1,15 +1,19 @@
 // Takes the same steps with each sampler and with the plain one in race.tests, on the same random
 // numbers, and compares them after every step.
 import random
-import reservoir { Stratified, Uniform, Weighted }
+import reservoir { CannotGrow, Stratified, Uniform, Weighted }
 import ./race { Race }
 
 // The counts are numbers of items. A leap skips the whole gap, and offers the item after it.
-type Step = offer(u8) | offer_all(u8) | skip_half | leap | merge(u8)
+type Step = offer(u8) | offer_all(u8) | skip_half | leap | merge(u8) | set_capacity(u8)
 type Steps = List<Step> where it.size <= 12
 
-// Each run begins with this, so that even a short list of steps meets a full sampler.
-const opening: List<Step> = [:offer(100), :merge(200), :skip_half, :offer_all(250), :leap]
+// Each run begins with one of these, so that even a short list of steps meets a full sampler, and
+// one that may still grow.
+const openings: List<List<Step>> = [
+  [:offer(100), :merge(200), :skip_half, :offer_all(250), :leap],
+  [:offer(2), :set_capacity(2)],
+]
 
 const capacities = [0, 1, 2, 7, 40, 350]
 
@@ -48,9 +52,10 @@ fn leap_uniform(edit pair: Pair<Uniform<Int>>, item: Int) {
 }
 
 test "a uniform sampler agrees with the race" (steps: Steps, seed: Int) {
-  capacity = capacities[each(0..capacities.size)]
-  var pair = Pair.new(Uniform<Int>.new(capacity), capacity, seed)
-  for at, step in opening + steps {
+  first_capacity = capacities[each(0..capacities.size)]
+  var pair = Pair.new(Uniform<Int>.new(first_capacity), first_capacity, seed)
+  for at, step in openings[each(0..openings.size)] + steps {
+    capacity = pair.race.capacity
     start = 1000 * at
     match step {
       :offer(count) => offer_uniform(edit pair, start, count)
@@ -70,6 +75,12 @@ test "a uniform sampler agrees with the race" (steps: Steps, seed: Int) {
         offer_uniform(edit other, start, count)
         pair.sampler.merge(other.sampler, edit pair.rng)
         pair.race.merge(other.race, edit pair.race_rng)
+      }
+      :set_capacity(new_capacity) => if pair.race.allows(new_capacity) {
+        pair.sampler.set_capacity(new_capacity, edit pair.rng)
+        pair.race.set_capacity(new_capacity, edit pair.race_rng)
+      } else {
+        expect pair.sampler.set_capacity(new_capacity, edit pair.rng) fails CannotGrow { .. }
       }
     }
 
@@ -103,10 +114,11 @@ fn offer_mixed(edit pair: Pair<Weighted<Int>>, start: Int, count: Int, scale: In
 }
 
 test "a weighted sampler agrees with the race" (steps: Steps, seed: Int) {
-  capacity = capacities[each(0..capacities.size)]
+  first_capacity = capacities[each(0..capacities.size)]
   scale = each(-950, -505, -20, 0, 495, 950)
-  var pair = Pair.new(Weighted<Int>.new(capacity), capacity, seed)
-  for at, step in opening + steps {
+  var pair = Pair.new(Weighted<Int>.new(first_capacity), first_capacity, seed)
+  for at, step in openings[each(0..openings.size)] + steps {
+    capacity = pair.race.capacity
     start = 1000 * at
     match step {
       :offer(count) | :offer_all(count) => offer_mixed(edit pair, start, count, scale)
@@ -125,11 +137,17 @@ test "a weighted sampler agrees with the race" (steps: Steps, seed: Int) {
         pair.sampler.merge(other.sampler, edit pair.rng)
         pair.race.merge(other.race, edit pair.race_rng)
       }
+      :set_capacity(new_capacity) => if pair.race.allows(new_capacity) {
+        pair.sampler.set_capacity(new_capacity, edit pair.rng)
+        pair.race.set_capacity(new_capacity, edit pair.race_rng)
+      } else {
+        expect pair.sampler.set_capacity(new_capacity, edit pair.rng) fails CannotGrow { .. }
+      }
     }
 
     expect pair.sampler.items() == pair.race.items() and is_in_step(pair.rng, pair.race_rng)
     gap = pair.sampler.weight_to_skip()
-    if capacity == 0 {
+    if pair.race.capacity == 0 {
       expect gap == F64.max_value()
     } else {
       expect (gap.ldexp(-scale) - pair.race.gap).abs() <= tolerance * pair.race.whole_gap
@@ -143,10 +161,11 @@ type Group = a | b | c
 type Streams = List<List<(Group, u8)>> where it.size <= 4 and it.all(stream => stream.size <= 6)
 
 test "a stratified sampler agrees with a race for each group" (streams: Streams, seed: Int) {
-  capacity = each(0, 1, 7, 40)
+  var capacity: Size = each(0, 1, 7, 40)
+  later_capacities = each([capacity, capacity, capacity, capacity], [40, 7, 8, 1], [1, 40, 2, 0])
   var rng = random.new(seed), race_rng = random.new(seed), item = 0
   var merged = Stratified<Group, Int>.new(capacity), merged_races = Map<Group, Race>()
-  for stream in streams {
+  for at, stream in streams {
     var sampler = Stratified<Group, Int>.new(capacity), races = Map<Group, Race>()
     for (group, count) in stream {
       for _ in 0..count {
@@ -159,6 +178,15 @@ test "a stratified sampler agrees with a race for each group" (streams: Streams,
     merged.merge(sampler, edit rng)
     for group, race in races {
       merged_races.get_or_insert(group, Race.new(capacity)).merge(race, edit race_rng)
+    }
+
+    new_capacity = later_capacities[at]
+    if merged_races.all((_, race) => race.allows(new_capacity)) {
+      merged.set_capacity(new_capacity, edit rng)
+      for _, edit race in merged_races { race.set_capacity(new_capacity, edit race_rng) }
+      capacity = new_capacity
+    } else {
+      expect merged.set_capacity(new_capacity, edit rng) fails CannotGrow { .. }
     }
 
     expected = merged_races.map((group, race) => (group, race.items()))

@@ -1,6 +1,6 @@
 // Takes the same steps with two samplers, on the same random numbers. One is saved and restored
 // before every step, and the other never is.
-import reservoir { Stratified, Uniform, Weighted }
+import reservoir { CannotGrow, Stratified, Uniform, Weighted }
 import ./extremes { Extreme, Luck }
 import ./sources { Scripted }
 
@@ -18,11 +18,16 @@ fn source_of(numbers: Numbers) -> Scripted {
 }
 
 // A leap skips the whole gap, and offers the item after it. A merge is with a new sampler of one
-// item, in either direction.
-type Step = offer | skip_half | leap | merge | merge_into
+// item, in either direction. A resize is to a capacity under 8.
+type Step = offer | skip_half | leap | merge | merge_into | resize(u8)
 
-// Each of these takes a step, and returns whether its item was picked.
+// Each of these takes a step, and returns whether its item was picked or its capacity was allowed.
 fn step_uniform(edit sampler: Uniform<Int>, step: Step, item: Int, edit source: Scripted) -> Bool {
+  if step is :resize(number) {
+    sampler.set_capacity(number % 8, edit source) catch CannotGrow(_) { return false }
+    return true
+  }
+
   if step is :skip_half { sampler.skip(sampler.items_to_skip() / 2) }
   if step is :leap { sampler.skip(sampler.items_to_skip()) }
   if step is :skip_half or sampler.seen == Int.max_value() { return false }
@@ -42,6 +47,11 @@ fn step_weighted(
   weight: F64,
   edit source: Scripted,
 ) -> Bool {
+  if step is :resize(number) {
+    sampler.set_capacity(number % 8, edit source) catch CannotGrow(_) { return false }
+    return true
+  }
+
   if step is :skip_half { sampler.skip(sampler.weight_to_skip() / 2.0) }
   if step is :leap { sampler.skip(sampler.weight_to_skip()) }
   if step is :skip_half { return false }
@@ -64,6 +74,11 @@ fn step_stratified(
   item: Int,
   edit source: Scripted,
 ) -> Bool {
+  if step is :resize(number) {
+    sampler.set_capacity(number % 8, edit source) catch CannotGrow(_) { return false }
+    return true
+  }
+
   if step is :offer | :skip_half | :leap { return sampler.offer(group, item, edit source) }
 
   var other = Stratified<Group, Int>.new(sampler.capacity_per_group())

@@ -11,8 +11,11 @@ import ./odds
 data Finisher { time: F64, item: Int }
 
 pub type Race {
-  capacity: Size,
+  pub readonly capacity: Size,
   finishers: List<Finisher> = [],
+
+  // Whether an item that weighs more than 0 went by, or was once a finisher, and is gone.
+  has_lost_any: Bool = false,
 
   // The weight that's still to go by before the next pick, and what that was when it was drawn.
   pub readonly gap: F64 = 0.0,
@@ -25,7 +28,10 @@ pub fn Race.new(capacity: Size) -> Race {
 
 pub fn Race.items(self) -> List<Int> { @finishers.map(finisher => finisher.item) }
 
-pub fn Race.skip(edit self, weight: F64) { @gap -= weight }
+pub fn Race.skip(edit self, weight: F64) {
+  @gap -= weight
+  if weight > 0.0 { @has_lost_any = true }
+}
 
 pub fn Race.offer(edit self, item: Int, weight: F64, edit rng: random.Rng) -> ignorable Bool {
   if weight <= @gap {
@@ -40,11 +46,26 @@ pub fn Race.offer(edit self, item: Int, weight: F64, edit rng: random.Rng) -> ig
   true
 }
 
-pub fn Race.merge(edit self, other: Race, edit rng: random.Rng) { @add(other.finishers, edit rng) }
+pub fn Race.merge(edit self, other: Race, edit rng: random.Rng) {
+  if other.has_lost_any { @has_lost_any = true }
+  @add(other.finishers, edit rng)
+}
+
+// More places can only be given out fairly if everyone who ran is still known.
+pub fn Race.allows(self, capacity: Size) -> Bool { capacity <= @capacity or not @has_lost_any }
+
+pub fn Race.set_capacity(edit self, capacity: Size, edit rng: random.Rng) {
+  if capacity == @capacity { return }
+  @capacity = capacity
+  @gap = if capacity == 0 { F64.infinity() } else { 0.0 }
+  @whole_gap = 0.0
+  @add([], edit rng)
+}
 
 fn Race.add(edit self, finishers: [Finisher], edit rng: random.Rng) {
   @finishers.extend(finishers)
   @finishers.sort_by(finisher => finisher.time)
+  if @finishers.size > @capacity { @has_lost_any = true }
   @finishers.truncate(@capacity)
   if @capacity > 0 and @finishers.size == @capacity {
     @whole_gap = -between_0_and_1(edit rng).ln() / @time_to_beat()
