@@ -67,6 +67,21 @@ fn check_stratified(edit rng: random.Rng) {
   check("stratified", items, 100_000, length, 0.5, start)
 }
 
+// All of these samplers only fit in memory if each gives back what it no longer needs.
+fn check_smaller_capacity(edit rng: random.Rng) {
+  start = Clock.monotonic()
+  var samplers = List<Uniform<Int>>(), items = List<Int>()
+  for first in 0..length / 4 by 200_000 {
+    var sampler = Uniform<Int>.new(200_000)
+    for item in first..first + 200_000 { sampler.offer(item, edit rng) }
+    sampler.set_capacity(100, edit rng)
+    samplers.push(sampler)
+  }
+
+  for sampler in samplers { items.extend(sampler.items()) }
+  check("shrinking large samples", items, 2500, length / 4, 0.5, start)
+}
+
 // Fails if the work needs more than this many megabytes.
 fn within_memory<E: Copy>(megabytes: Int, work: fn(edit random.Rng) fails E) {
   tasks.isolated(limits: tasks.Limits { memory: megabytes << 20 }, () => {
@@ -79,6 +94,7 @@ fn main() {
   within_memory(2, check_uniform)
   within_memory(2, check_longest_stream)
   within_memory(32, check_large_merge)
+  within_memory(16, check_smaller_capacity)
   within_memory(2, check_weighted)
   within_memory(20, check_stratified)
 }

@@ -1,6 +1,6 @@
 // Gives `restore` bytes that have a good envelope around a bad or extreme body.
 import random
-import reservoir { Stratified, Uniform, Weighted }
+import reservoir { CannotGrow, Stratified, Uniform, Weighted }
 import sim
 import ./extremes { Luck }
 import ./forgery
@@ -10,6 +10,12 @@ import ./weighted
 
 // Each of these uses a sampler in every way, and expects its later saves to be restored.
 fn use_uniform(take sampler: Uniform<Int>, edit source: Scripted) {
+  for capacity in 0..4 {
+    var resized = copy sampler
+    resized.set_capacity(capacity, edit source) catch CannotGrow(_) { continue }
+    expect Uniform<Int>.restore(resized.save()).items() == resized.items()
+  }
+
   for item in 0..6 {
     sampler.skip(sampler.items_to_skip())
     if sampler.seen < Int.max_value() { expect sampler.offer(item, edit source) }
@@ -22,6 +28,12 @@ fn use_uniform(take sampler: Uniform<Int>, edit source: Scripted) {
 }
 
 fn use_weighted(take sampler: Weighted<Int>, edit source: Scripted) {
+  for capacity in 0..4 {
+    var resized = copy sampler
+    resized.set_capacity(capacity, edit source) catch CannotGrow(_) { continue }
+    expect Weighted<Int>.restore(resized.save()).items() == resized.items()
+  }
+
   for item, weight in [F64.max_value(), 5e-324, 1.0, F64.max_value(), F64.max_value(), 5e-324] {
     sampler.skip(sampler.weight_to_skip())
     sampler.offer(item, weight, edit source)
@@ -31,6 +43,12 @@ fn use_weighted(take sampler: Weighted<Int>, edit source: Scripted) {
 }
 
 fn use_stratified(take sampler: Stratified<Int, Int>, edit source: Scripted) {
+  for capacity in 0..4 {
+    var resized = copy sampler
+    resized.set_capacity(capacity, edit source) catch CannotGrow(_) { continue }
+    expect Stratified<Int, Int>.restore(resized.save()).items() == resized.items()
+  }
+
   for item in 0..6 {
     sampler.offer(item % 3, item, edit source)
     sampler.merge(copy sampler, edit source)
