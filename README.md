@@ -1,5 +1,5 @@
 # reservoir
-A Stet package that keeps a random sample of a fixed size from a stream of unknown length: uniformly, by weight, or within each group. Samplers can skip ahead to their next pick, merge, and be saved as bytes.
+A Stet package that keeps a random sample of a fixed size from a stream of unknown length: uniformly, by weight, or within each group. Samplers can skip ahead to their next pick, merge, change their capacity, and be saved as bytes.
 
 Add it with `stet add PATH/TO/THIS/FOLDER local/reservoir`. demo/main.stet is a longer program to start from.
 
@@ -32,6 +32,7 @@ fn main() {
 | Counts | `size()`, `capacity()`, `seen` | `size()`, `capacity()` | `seen(group)`, `capacity_per_group()`, and each group's sampler in `groups` |
 | Skip ahead | `items_to_skip()`, `skip(count)` | `weight_to_skip()`, `skip(weight)` | |
 | Merge | `merge(other, edit rng)` | the same | the same |
+| Change the capacity | `set_capacity(capacity, edit rng)` | the same | the same |
 | Save | `save()`, `Uniform<T>.restore(saved)` | the same | the same |
 
 - **Random numbers** come from a `random.Rng`, or from any type of yours that has a line for the `Source` trait, whose one method returns 64 random bits.
@@ -71,8 +72,35 @@ fn sample_files(sizes: [F64], edit rng: random.Rng) -> Weighted<Text> {
 
 The streams must be separate, and the random numbers independent: each sampler's, and those that you pass to `merge` and use after it. **Using a seed's numbers twice gives a biased sample,** and `merge` doesn't detect that. Share one generator, or give each worker its own `random.stream(seed, worker_number)` and merge with a stream that no worker had. Don't merge with `random.new(seed)`, which is the same as stream 0.
 
+## Changing the capacity
+`set_capacity(capacity, edit rng)` gives a sampler the odds of one that always had that capacity, and it then goes on as usual. On a stratified sampler it applies to every group, including later ones. If a sample doesn't fit, it keeps the items that `items()` would have listed first, and frees the rest. Counts and groups stay as they were, but the amount to skip may change, so ask for it again. Setting the same capacity changes nothing, and takes no random numbers.
+
+**A sampler can always shrink, but can only grow until it first drops an item.** After that a larger capacity fails with `CannotGrow`, because the dropped items are gone, and filling the new room with later ones would bias the sample. So keep the old capacity, or start a new sampler. A refused change leaves every group as it was, and takes no random numbers.
+- A uniform sampler can grow while `seen` is no more than its capacity, and a stratified one while that's true of every group.
+- A weighted sampler can grow while it holds every item of its stream that weighs more than 0. Earlier releases didn't record that, so one that was full when they saved it can't grow.
+
+To merge samplers of different capacities, set both to the smaller:
+
+```stet
+import random
+import local/reservoir { Uniform }
+
+fn main() {
+  var rng = random.new(Random.bytes(8).load_le64(0))
+  var quiet = Uniform<Int>.new(100), busy = Uniform<Int>.new(10)
+  for id in 0..1000 { quiet.offer(id, edit rng) }
+  for id in 1000..10_000 { busy.offer(id, edit rng) }
+
+  capacity = min(quiet.capacity(), busy.capacity())
+  quiet.set_capacity(capacity, edit rng)
+  busy.set_capacity(capacity, edit rng)
+  quiet.merge(busy, edit rng)
+  Console.print("Kept {quiet.size()} of {quiet.seen}: {quiet.items()}")
+}
+```
+
 ## Saving and restoring
-`save()` returns bytes for you to store or send, and leaves the sampler as it was. `restore` makes the same sampler from them, in any run or on any machine. Neither takes random numbers. The bytes carry a version, and later releases will go on reading today's.
+`save()` returns bytes for you to store or send, and leaves the sampler as it was. `restore` makes the same sampler from them, in any run or on any machine. Neither takes random numbers. The bytes carry a version, and later releases will go on reading today's. Earlier releases can read them too, unless they're of a weighted sampler that's full and has dropped nothing, which is saved as version 2.
 
 Your generator isn't saved. **Restarting with the same seed biases the sample,** since its numbers are used twice. So give each run a new seed, as this does:
 

@@ -19,3 +19,4 @@ done
 grep 'Of 1000 so far: ' printed
 grep 'Of 2000 so far: ' printed
 grep 'Of 5310 in all: ' printed
+grep 'Kept 10 of 10000: ' printed
