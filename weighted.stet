@@ -91,7 +91,9 @@ pub fn Weighted.offer(
 
   checked = Weight.of(weight) else fail BadWeight { weight }
   if checked <= @gap.weight() {
-    @pass_over(checked)
+    // Most items end here. Setting the flag every time, or after the gap, is measurably slower.
+    if not @has_dropped { @has_dropped = checked > 0.0 }
+    @gap.shorten(checked)
     return false
   }
 
@@ -124,14 +126,8 @@ pub fn Weighted.skip(edit self, weight: F64) fails BadWeight | BadSkip {
 
   checked = Weight.of(weight) else fail BadWeight { weight }
   if checked > @gap.weight() { fail BadSkip.past_next_pick }
-  @pass_over(checked)
-}
-
-fn Weighted.pass_over(edit self, weight: Weight) {
-  proved require weight <= @gap.weight()
-
-  @gap.shorten(weight)
-  if weight > 0.0 { @has_dropped = true }
+  if not @has_dropped { @has_dropped = checked > 0.0 }
+  @gap.shorten(checked)
 }
 
 // Takes in a sampler of a separate stream, as if this one had been offered both streams. It can
