@@ -174,27 +174,28 @@ The checksum only catches accidents, so anyone can forge a possible sampler. Tha
 
 ## What's proved
 For calls that return, whatever the random numbers are:
-- A sample has only items that were offered, each at most as often as it was offered. It's never over its capacity, and nothing is dropped while there's room, apart from items that weigh 0, which are never picked. That holds through merges too.
+- A sample has only items that were offered, each at most as often as it was offered. It's never over its capacity, and nothing is dropped while there's room, apart from items that weigh 0, which are never picked. That holds through merges and changes of capacity too.
 - A uniform sample, or a group's, has exactly as many items as its capacity or its stream, whichever is less.
 - `offer` picks an item exactly when it doesn't fit in `items_to_skip()` or `weight_to_skip()`, or in its group's `items_to_skip()`. If it says yes, the item is in the sample. If it says no, the sample has the same items as before, and no random number was used.
 - Skipping leaves a uniform sampler just as offering those items would, and skipping one item's weight does the same for a weighted sampler.
 - Offering an item to one group leaves every other group as it was, and a merge leaves alone the groups that the other sampler doesn't have.
 - Bad weights, skips and merges are refused and change nothing, and no others are refused. A `BadWeight` holds the weight that was refused.
-- Every sampler gives each pick a random ticket, and keeps them in a lottery, or one for each group. `offer` drops the highest ticket to make room, `merge` keeps the lowest of both sides, and `items` goes from the lowest ticket up. Drawing the tickets is only tested, and so is that `offer_all` picks just what `offer` would.
+- A larger capacity is refused exactly when the sampler, or one of its groups, has dropped an item, and no other capacity is. A weighted sampler that's restored full from version 1 counts as having dropped one. A refusal, or setting the same capacity, changes nothing and takes no random numbers. Otherwise every group gets the new capacity. The counts, the groups and their order never change.
+- Every sampler gives each pick a random ticket, and keeps them in a lottery, or one for each group. `offer` drops the highest ticket to make room, `merge` keeps the lowest of both sides, `set_capacity` keeps the lowest that fit, and `items` goes from the lowest ticket up. Drawing the tickets is only tested, and so is that `offer_all` picks just what `offer` would, and which of several equal tickets `set_capacity` keeps.
 - A sampler holds nothing but its sample, a ticket for each item and a few numbers, and a stratified one holds those and a key for each group. How many bytes that takes is only tested.
 - A save that's cut short, added to or changed in any one byte is refused as damaged.
 - With Ints for items and keys, no bytes make `restore` panic or run forever, apart from running out of memory. Other types are only tested, and code of yours that checks or upgrades a value could still panic. A sampler that `restore` accepts is within its capacity, and has counts that fit its items.
-- If a uniform or weighted sampler's save is accepted, it has the original's capacity, counts and amount to skip. That it's accepted is only tested, and so is getting back the items, the tickets and a stratified sampler's groups.
+- If a uniform or weighted sampler's save is accepted, it has the original's capacity, counts and amount to skip, and can grow just if the original could. That it's accepted is only tested, and so is getting back the items, the tickets and a stratified sampler's groups.
 
 The proofs are checked with Int or the demo's record as the item type, and mostly with a `random.Rng`. The code never looks inside an item. What a sampler holds, and the laws about skipping and restoring in proved.stet, are proved for Int alone.
 
 ## What's only tested
 - **The odds,** and so how long each gap between picks is. They're only as exact as F64 arithmetic and 52 random bits a draw.
-  - Chi-squared tests compare every ordered outcome of short streams with its exact probability, for each sampler, after merges, and for weights from the smallest F64 to nearly the largest. Longer streams, up to 2^63 - 1 items, get coarser tests, and one that each bit of a uniform sample's positions is fair.
+  - Chi-squared tests compare every ordered outcome of short streams with its exact probability, for each sampler, after merges and changes of capacity, and for weights from the smallest F64 to nearly the largest. Longer streams, up to 2^63 - 1 items, get coarser tests, and one that each bit of a uniform sample's positions is fair.
   - Those can miss a bias of about 1%. So each sampler also goes through generated steps beside a slow, plain one that gets the same random numbers, at capacities up to 350 (40 for groups). The samples have to be the same, and the uniform and weighted samplers' gaps have to agree to one part in a billion. That also checks how many random numbers a pick takes.
   - Skipping the total weight of several items is compared with offering them, seed for seed.
-- **The bytes that a sampler takes:** they follow its size and not its capacity, in each group, and a full sampler doesn't grow, whatever is offered, skipped or merged. Tests count the bytes allocated, and a script runs streams of 20 million items under a memory limit.
-- **That restoring changes nothing.** Each sampler goes through generated steps beside one that's saved and restored before every step, with equal tickets and extreme weights and luck. Saves of version 1 are kept, and have to go on being read.
+- **The bytes that a sampler takes:** they follow its size and not its capacity, in each group, and a full sampler doesn't grow, whatever is offered, skipped or merged. Tests count the bytes allocated, and a script runs streams of 20 million items under a memory limit. It also checks that a smaller capacity gives memory back.
+- **That restoring changes nothing.** Each sampler goes through generated steps beside one that's saved and restored before every step, with equal tickets and extreme weights and luck. Saves of versions 1 and 2 are kept, and have to go on being read.
 - **That a forged sampler is safe to use.** Tests change each byte of a save under a good checksum, and use whatever is accepted. They also try samplers at and beyond the limits on tickets and gaps, which were worked out by hand in core/limits.stet.
 - **The reason that a save is refused for,** unless it's one of those proved above.
 - **A save's size, and the memory that restoring takes,** even when the bytes state huge sizes. A script saves and restores a million items under a memory limit, and another runs this page's programs.

@@ -71,3 +71,20 @@ pub fn weighted_restores_its_counts(sampler: Weighted<Int>) -> Bool {
     and restored.size() == sampler.size()
     and restored.weight_to_skip() == sampler.weight_to_skip()
 }
+
+// Restoring a weighted sampler never changes whether it can grow.
+pub fn weighted_restores_its_growth(
+  sampler: Weighted<Int>,
+  capacity: Size,
+  edit rng: random.Rng,
+) -> Bool {
+  claim if succeeds { result }
+
+  can_set(Weighted<Int>.restore(sampler.save()), capacity, edit rng)
+    == can_set(sampler, capacity, edit rng)
+}
+
+fn can_set(take sampler: Weighted<Int>, capacity: Size, edit rng: random.Rng) -> Bool {
+  sampler.set_capacity(capacity, edit rng) catch _ { return false }
+  true
+}

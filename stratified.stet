@@ -171,11 +171,46 @@ fn Stratified.merge_group(edit self, group: K, take sampler: Uniform<T>, edit so
 // item.
 pub fn Stratified.set_capacity(edit self, capacity: Size, edit source: any Source)
     fails CannotGrow {
+  spec has_dropped = any _, sampler in old @groups { sampler.seen > old @capacity }
+
+  claim fails == (capacity > old @capacity and has_dropped)
+  claim if fails or capacity == old @capacity {
+    identical(self, old self) and identical(source, old source)
+  }
+
+  claim if succeeds { @capacity == capacity }
+  claim identical(@groups.keys(), (old @groups).keys())
+  claim every group: K { @seen(group) == (old self).seen(group) }
+  claim if succeeds {
+    every group: K { @lottery_of(group).is_cut_from((old self).lottery_of(group)) }
+  }
+
+  claim if succeeds {
+    every group: K {
+      every x: T {
+        keeps(
+          @copies_of(group, x),
+          (old self).copies_of(group, x),
+          has_room: @seen(group) <= capacity,
+        )
+      }
+    }
+  }
+
   if capacity == @capacity { return }
 
   // Every group is checked before any is changed, so that a refusal changes nothing.
   check_growth(@capacity, capacity, @groups.any((_, sampler) => sampler.has_dropped()))
-  for _, edit sampler in @groups { sampler.set_capacity(capacity, edit source) }
+  for _, edit sampler in @groups {
+    invariant every key, group in @groups {
+      every x: T {
+        keeps(group.copies_of(x), (old self).copies_of(key, x), has_room: group.seen <= capacity)
+      }
+    }
+
+    sampler.set_capacity(capacity, edit source)
+  }
+
   @capacity = capacity
 }
 

@@ -162,6 +162,22 @@ pub fn Uniform.merge(edit self, take other: Uniform<T>, edit source: any Source)
 // it keeps those that `items` lists first. It can only grow while it holds every item of its
 // stream.
 pub fn Uniform.set_capacity(edit self, capacity: Size, edit source: any Source) fails CannotGrow {
+  claim fails == (capacity > old @capacity() and old @seen > old @capacity())
+  claim if fails or capacity == old @capacity() {
+    identical(self, old self) and identical(source, old source)
+  }
+
+  claim @seen == old @seen
+  claim if succeeds {
+    @capacity() == capacity and @lottery.is_cut_from(old @lottery)
+  }
+
+  claim if succeeds {
+    every x: T {
+      keeps(@copies_of(x), (old self).copies_of(x), has_room: @seen <= capacity)
+    }
+  }
+
   if capacity == @capacity() { return }
   check_growth(@capacity(), capacity, @has_dropped())
   @lottery.set_capacity(capacity)

@@ -34,7 +34,7 @@ BadWeight is Shown {
 
 // Returns an empty sampler that will keep up to `capacity` items. It allocates only as they arrive.
 pub fn Weighted.new(capacity: Size) -> Weighted<T> {
-  claim result.capacity() == capacity and result.size() == 0
+  claim result.capacity() == capacity and result.size() == 0 and not result.has_dropped
   claim every x: T { result.copies_of(x) == 0 }
 
   Weighted {
@@ -73,6 +73,9 @@ pub fn Weighted.offer(
   }
 
   claim if succeeds and not result { @gap.is_shortened(old @gap, weight) }
+  claim if succeeds {
+    @has_dropped == (old @has_dropped or (weight > 0.0 and @size() == old @size()))
+  }
 
   claim if succeeds and result {
     @size() == min(old @size() + 1, @capacity()) and @copies_of(old item) >= 1
@@ -121,6 +124,7 @@ pub fn Weighted.skip(edit self, weight: F64) fails BadWeight | BadSkip {
   claim (fails BadWeight { .. }) == (weight < 0.0 or not weight.is_finite())
   claim if fails BadWeight { weight: reported } { identical(reported, weight) }
   claim if succeeds { @gap.is_shortened(old @gap, weight) } else { identical(self, old self) }
+  claim if succeeds { @has_dropped == (old @has_dropped or weight > 0.0) }
   claim identical(@lottery, old @lottery)
   claim never allocates
 
@@ -151,6 +155,9 @@ pub fn Weighted.merge(edit self, take other: Weighted<T>, edit source: any Sourc
   }
 
   claim if succeeds { @lottery.has_lowest_of(old @lottery, old other.lottery) }
+  claim if succeeds {
+    @has_dropped == (old @has_dropped or old other.has_dropped or @size() < total)
+  }
 
   check_capacities(@capacity(), other.capacity())
   if other.has_dropped or @size() + other.size() > @capacity() { @has_dropped = true }
@@ -164,6 +171,23 @@ pub fn Weighted.merge(edit self, take other: Weighted<T>, edit source: any Sourc
 // it keeps those that `items` lists first. It can only grow while it holds every item of its stream
 // that weighs more than 0.
 pub fn Weighted.set_capacity(edit self, capacity: Size, edit source: any Source) fails CannotGrow {
+  claim fails == (capacity > old @capacity() and old @has_dropped)
+  claim if fails or capacity == old @capacity() {
+    identical(self, old self) and identical(source, old source)
+  }
+
+  claim if succeeds {
+    @capacity() == capacity and @size() == min(old @size(), capacity)
+  }
+
+  claim if succeeds { @lottery.is_cut_from(old @lottery) }
+  claim @has_dropped == (old @has_dropped or @size() < old @size())
+  claim if succeeds {
+    every x: T {
+      keeps(@copies_of(x), (old self).copies_of(x), has_room: old @size() <= capacity)
+    }
+  }
+
   if capacity == @capacity() { return }
   check_growth(@capacity(), capacity, @has_dropped)
   if @size() > capacity { @has_dropped = true }

@@ -121,9 +121,17 @@ pub fn Lottery.absorb(edit self, take other: Lottery<T>) {
 
 // Changes the capacity. If the items don't all fit, it keeps those that `into_items` lists first.
 pub fn Lottery.set_capacity(edit self, capacity: Size) {
+  claim @capacity == capacity and @size() == min(old @size(), capacity)
+  claim every x: T {
+    keeps(@copies_of(x), (old self).copies_of(x), has_room: old @size() <= capacity)
+  }
+
+  claim @is_cut_from(old self)
+
   if @entries.size > capacity {
     var entries = replace(edit @entries, Heap()).into_list()
     entries.sort_by(entry => entry.ticket)
+    proof start_has_lowest(entries, capacity)
     entries.truncate(capacity)
     entries.shrink_to_fit()
 
@@ -133,6 +141,24 @@ pub fn Lottery.set_capacity(edit self, capacity: Size) {
   }
 
   @capacity = capacity
+}
+
+// The start of a sorted list has all the tickets under a bound, or else has no others.
+proof fn start_has_lowest<T: Owned>(sorted: [Entry<T>], count: Int) {
+  require sorted.sorted((a, b) => a.ticket < b.ticket) and 0 <= count < sorted.size
+
+  claim every bound: Ticket {
+    sorted[..count].count(entry => entry.ticket < bound)
+      == min(sorted.count(entry => entry.ticket < bound), count)
+  } by {
+    if sorted[count].ticket < bound {
+      prove every entry in sorted[..count] { entry.ticket < bound }
+    } else {
+      prove every entry in sorted[count..] { not (entry.ticket < bound) }
+    }
+
+    prove identical(sorted, sorted[..count] + sorted[count..])
+  }
 }
 
 // Returns the items, from the lowest ticket to the highest.
@@ -197,6 +223,13 @@ pub spec fn Lottery.has_admitted(self, before: Lottery<T>, ticket: Ticket, item:
 pub spec fn Lottery.has_lowest_of(self, a: Lottery<T>, b: Lottery<T>) -> Bool {
   (every entry in @entries.items() { a.has(entry) or b.has(entry) }) and every bound: Ticket {
     @count_under(bound) == min(a.count_under(bound) + b.count_under(bound), @capacity)
+  }
+}
+
+// Whether this has as many of the lowest tickets of `before` as fit, each with its own item.
+pub spec fn Lottery.is_cut_from(self, before: Lottery<T>) -> Bool {
+  (every entry in @entries.items() { before.has(entry) }) and every bound: Ticket {
+    @count_under(bound) == min(before.count_under(bound), @capacity)
   }
 }
 
