@@ -150,14 +150,6 @@ proof fn start_has_lowest<T: Owned>(sorted: [Entry<T>], count: Int) {
   claim every bound: Ticket {
     sorted[..count].count(entry => entry.ticket < bound)
       == min(sorted.count(entry => entry.ticket < bound), count)
-  } by {
-    if sorted[count].ticket < bound {
-      prove every entry in sorted[..count] { entry.ticket < bound }
-    } else {
-      prove every entry in sorted[count..] { not (entry.ticket < bound) }
-    }
-
-    prove identical(sorted, sorted[..count] + sorted[count..])
   }
 }
 
