@@ -75,7 +75,7 @@ pub fn unwrap(kind: Kind, saved: [u8]) -> [u8] fails BadSave {
 
 // Returns the version of an intact save.
 pub fn version_of(saved: [u8]) -> u8 {
-  proved require saved.size > version_at
+  require saved.size > version_at
 
   saved[version_at]
 }
