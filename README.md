@@ -173,21 +173,33 @@ The checksum only catches accidents, so anyone can forge a possible sampler. Tha
 - Nothing shows that a unit or a meaning has changed. For that, give your record a new `version` and an `upgrade` (`stet doc HOW.migrate`), which `restore` applies.
 
 ## What's proved
-For calls that return, whatever the random numbers are:
+These hold whatever the random numbers are. They don't cover the odds, which are only tested. Nor do they rule out a panic, except where they say so.
+
+**What's in a sample**
 - A sample has only items that were offered, each at most as often as it was offered. It's never over its capacity, and nothing is dropped while there's room, apart from items that weigh 0, which are never picked. That holds through merges and changes of capacity too.
 - A uniform sample, or a group's, has exactly as many items as its capacity or its stream, whichever is less.
-- `offer` picks an item exactly when it doesn't fit in `items_to_skip()` or `weight_to_skip()`, or in its group's `items_to_skip()`. If it says yes, the item is in the sample. If it says no, the sample has the same items as before, and no random number was used.
+- Each item in a sample has a number, called its ticket, and the lowest tickets win. `offer` drops the highest to make room, `merge` keeps the lowest of both sides, `set_capacity` keeps the lowest that fit, and `items` lists the lowest first. Which of several equal tickets `set_capacity` keeps is only tested.
+- A sampler holds nothing but its sample, the tickets and a few numbers. A stratified one holds those and a key for each group. How many bytes that takes is only tested.
+
+**Offering, skipping and merging**
+- `offer` picks an item exactly when it doesn't fit in the amount left to skip. If it says yes, the item is in the sample. If it says no, the sample has the same items as before, and no random number was used. That `offer_all` picks just what `offer` would is only tested.
 - Skipping leaves a uniform sampler just as offering those items would, and skipping one item's weight does the same for a weighted sampler.
 - Offering an item to one group leaves every other group as it was, and a merge leaves alone the groups that the other sampler doesn't have.
 - Bad weights, skips and merges are refused and change nothing, and no others are refused. A `BadWeight` holds the weight that was refused.
-- A larger capacity is refused exactly when the sampler, or one of its groups, has dropped an item, and no other capacity is. A weighted sampler that's restored full from version 1 counts as having dropped one. A refusal, or setting the same capacity, changes nothing and takes no random numbers. Otherwise every group gets the new capacity. The counts, the groups and their order never change.
-- Every sampler gives each pick a random ticket, and keeps them in a lottery, or one for each group. `offer` drops the highest ticket to make room, `merge` keeps the lowest of both sides, `set_capacity` keeps the lowest that fit, and `items` goes from the lowest ticket up. Drawing the tickets is only tested, and so is that `offer_all` picks just what `offer` would, and which of several equal tickets `set_capacity` keeps.
-- A sampler holds nothing but its sample, a ticket for each item and a few numbers, and a stratified one holds those and a key for each group. How many bytes that takes is only tested.
-- A save that's cut short, added to or changed in any one byte is refused as damaged.
-- With Ints for items and keys, no bytes make `restore` panic or run forever, apart from running out of memory. Other types are only tested, and code of yours that checks or upgrades a value could still panic. A sampler that `restore` accepts is within its capacity, and has counts that fit its items.
-- If a uniform or weighted sampler's save is accepted, it has the original's capacity, counts and amount to skip, and can grow just if the original could. That it's accepted is only tested, and so is getting back the items, the tickets and a stratified sampler's groups.
 
-The proofs are checked with Int or the demo's record as the item type, and mostly with a `random.Rng`. The code never looks inside an item. What a sampler holds, and the laws about skipping and restoring in proved.stet, are proved for Int alone.
+**Changing the capacity**
+- A change is refused exactly when it asks for more room after the sampler, or one of its groups, has dropped an item. Items that weigh 0 don't count.
+- A refused change, or one to the same capacity, changes nothing and takes no random numbers. Any other gives the sampler, and every group, the new capacity.
+- No change of capacity alters the counts, the groups or the order of the groups.
+
+**Saving and restoring**
+- A save that's cut short, added to or changed in any one byte is refused as damaged.
+- With Ints for items and keys, no bytes make `restore` panic or run forever, apart from running out of memory. Other types are only tested, and code of yours that checks or upgrades a value could still panic.
+- A sampler that `restore` accepts is within its capacity, and has counts that fit its items.
+- If this release saves a uniform or weighted sampler and then restores it, the copy has the original's capacity, counts and amount to skip. It can grow exactly when the original could.
+- The rest is only tested: that a good save is accepted, that its items, tickets and groups come back, and how an earlier release's saves are read. That includes refusing to grow a weighted sampler that an earlier release saved when it was full.
+
+The proofs are checked with Int or the demo's record as the item type, and mostly with a `random.Rng`. The sampling code never looks inside an item. Three rules are proved for Int alone: that a sampler holds nothing else, that skipping is the same as offering, and what a restored copy has.
 
 ## What's only tested
 - **The odds,** and so how long each gap between picks is. They're only as exact as F64 arithmetic and 52 random bits a draw.
