@@ -1,0 +1,66 @@
+// A save either can be restored as the same types, or is refused and changes nothing.
+import json
+import random
+import reservoir { Stratified, Uniform, Weighted }
+
+// Returns none if saving is refused.
+fn attempt<E>(save: fn() -> List<u8> fails E) -> List<u8>? {
+  some(save()) catch _ { none }
+}
+
+// Returns an empty list inside other lists, so that there are `depth` in all.
+fn nested(depth: Int) -> json.Tree {
+  var tree = json.Tree.list([])
+  for _ in 1..depth { tree = :list([tree]) }
+  tree
+}
+
+// Returns 999 texts, and then one nested list.
+fn bodies(depth: Int) -> List<json.Tree> {
+  List.filled_by(1000, at => if at < 999 { json.from_text("body {at}") } else { nested(depth) })
+}
+
+data Request { id: Int, body: json.Tree }
+
+test "a uniform sample is restored or refused, however deep its tree is" {
+  depth = each(100, 101, 10_000)
+  var rng = random.new(1), sampler = Uniform<json.Tree>.new(1000)
+  sampler.offer_all(bodies(depth), edit rng)
+  items = sampler.items()
+  if attempt(() => sampler.save()) is some(saved) {
+    expect Uniform<json.Tree>.restore(saved).items() == items
+  } else {
+    expect depth > 100
+  }
+
+  expect sampler.items() == items and sampler.size() == 1000 and sampler.seen == 1000
+}
+
+test "a weighted sample is restored or refused, however deep a field's tree is" {
+  depth = each(100, 101, 10_000)
+  var rng = random.new(1), sampler = Weighted<Request>.new(1000)
+  for id, body in bodies(depth) { sampler.offer(Request { id, body }, 1.0, edit rng) }
+  items = sampler.items()
+  if attempt(() => sampler.save()) is some(saved) {
+    expect Weighted<Request>.restore(saved).items() == items
+  } else {
+    expect depth > 100
+  }
+
+  expect sampler.items() == items and sampler.size() == 1000
+}
+
+test "a stratified sample is restored or refused, however deep its second group's tree is" {
+  depth = each(100, 101, 10_000)
+  var rng = random.new(1), sampler = Stratified<Int, Request>.new(1000)
+  for id, body in bodies(depth) { sampler.offer(id / 500, Request { id, body }, edit rng) }
+  items = sampler.items()
+  if attempt(() => sampler.save()) is some(saved) {
+    expect Stratified<Int, Request>.restore(saved).items() == items
+  } else {
+    expect depth > 100
+  }
+
+  expect sampler.items() == items
+  expect sampler.groups.map((_, group) => (group.size(), group.seen)) == [(500, 500), (500, 500)]
+}
