@@ -1,4 +1,5 @@
 // A save either can be restored as the same types, or is refused and changes nothing.
+import bytes { Bytes }
 import json
 import random
 import reservoir { Stratified, Uniform, Weighted }
@@ -63,4 +64,32 @@ test "a stratified sample is restored or refused, however deep its second group'
 
   expect sampler.items() == items
   expect sampler.groups.map((_, group) => (group.size(), group.seen)) == [(500, 500), (500, 500)]
+}
+
+// When it's restored, b is 0, so a can't be above that.
+data Bounds { a: Int, b: Int = 0 } where a <= b
+Bounds is Bytes { skip b }
+
+test "an item that needs its skipped field is refused, until it leaves the sample" {
+  var rng = random.new(1), sampler = Uniform<Bounds>.new(2)
+  sampler.offer(Bounds { a: 1, b: 2 }, edit rng)
+  expect attempt(() => sampler.save()) is none
+  expect sampler.items() == [Bounds { a: 1, b: 2 }]
+
+  sampler.set_capacity(0, edit rng)
+  restored = Uniform<Bounds>.restore(sampler.save())
+  expect restored.size() == 0 and restored.seen == 1
+}
+
+test "a skipped field that the item can do without is just lost" {
+  var rng = random.new(1), sampler = Uniform<Bounds>.new(2)
+  sampler.offer(Bounds { a: -1, b: 2 }, edit rng)
+  expect Uniform<Bounds>.restore(sampler.save()).items() == [Bounds { a: -1, b: 0 }]
+}
+
+test "a key that needs its skipped field is refused" {
+  var rng = random.new(1), sampler = Stratified<Bounds, Int>.new(2)
+  sampler.offer(Bounds { a: 1, b: 2 }, 7, edit rng)
+  expect attempt(() => sampler.save()) is none
+  expect sampler.items()[Bounds { a: 1, b: 2 }] == [7]
 }
