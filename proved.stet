@@ -1,5 +1,6 @@
 // Laws about the samplers that don't fit on one of their methods. Nothing calls these functions,
 // which are only here to be proved.
+import bytes { Bytes }
 import random
 import ./reservoir { Stratified, Uniform, Weighted }
 
@@ -50,6 +51,19 @@ pub fn restoring_is_safe(saved: [u8]) {
   { _ = Uniform<Int>.restore(saved) } catch _ {}
   { _ = Weighted<Int>.restore(saved) } catch _ {}
   { _ = Stratified<Int, Int>.restore(saved) } catch _ {}
+}
+
+// Unlike an Int, this can't always be read back, since b comes back as 0. Saving it below also has
+// the claims of `encode` proved for such a type.
+pub data Bounds { a: Int, b: Int = 0 } where a <= b
+pub Bounds is Bytes { skip b }
+
+// No sample makes saving panic.
+pub fn saving_is_safe(uniform: Uniform<Bounds>, weighted: Weighted<Bounds>) {
+  claim never panics
+
+  _ = uniform.save()
+  _ = weighted.save()
 }
 
 // A restored sampler has the original's capacity, counts and amount to skip. That its save is

@@ -7,7 +7,11 @@ pub trait Savable = Bytes<bytes.Anywhere>
 
 pub type Encoded = List<u8>
 
-pub fn encode<T: Owned + Copy + Savable>(value: T) -> Encoded { bytes.encode(Item { value }) }
+pub fn encode<T: Owned + Copy + Savable>(value: T) -> Encoded {
+  claim decode<T>(result) succeeds
+
+  bytes.encode(Item { value })
+}
 
 pub fn decode<T: Owned + Copy + Savable>(encoded: [u8]) -> T fails BadSave {
   item = bytes.try_decode<Item<T>>(encoded) else fail :wrong_types

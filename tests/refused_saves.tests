@@ -5,12 +5,12 @@ import random
 import reservoir { Stratified, Uniform, Weighted }
 
 // Returns none if saving is refused.
-fn attempt<E>(save: fn() -> List<u8> fails E) -> List<u8>? {
+pub fn attempt<E>(save: fn() -> List<u8> fails E) -> List<u8>? {
   some(save()) catch _ { none }
 }
 
 // Returns an empty list inside other lists, so that there are `depth` in all.
-fn nested(depth: Int) -> json.Tree {
+pub fn nested(depth: Int) -> json.Tree {
   var tree = json.Tree.list([])
   for _ in 1..depth { tree = :list([tree]) }
   tree

@@ -1,0 +1,96 @@
+// Saves generated samples of types that don't always read back as they were written. A plain model
+// says what each value comes back as, or none if it can't. A save has to be refused exactly when
+// the model can't restore the sample, and otherwise has to restore what the model says.
+import bytes { Bytes }
+import json
+import random
+import reservoir { Savable, Stratified, Uniform, Weighted }
+import ./refused_saves { attempt, nested }
+
+type Small = Int where -2 <= it <= 2
+type Capacity = Int where 0 <= it <= 3
+
+// Returns what all the values come back as, or none if one of them can't.
+fn all_back<T: Owned + Copy>(values: [T], back: fn(T) -> T?) -> List<T>? {
+  restored = values.filter_map(back)
+  if restored.size == values.size { restored } else { none }
+}
+
+// Saves each sampler after every offer, so that bad items both enter and leave the sample.
+fn check_items<T: Owned + Copy + Equal + Savable>(
+  capacity: Capacity,
+  items: [T],
+  back: fn(T) -> T?,
+) {
+  var rng = random.new(1)
+  var by_count = Uniform<T>.new(capacity), by_weight = Weighted<T>.new(capacity)
+  var by_group = Stratified<Int, T>.new(capacity)
+  for at, item in items {
+    by_count.offer(item, edit rng)
+    expect attempt(() => by_count.save()).map(saved => Uniform<T>.restore(saved).items())
+      == all_back(by_count.items(), back)
+
+    by_weight.offer(item, F64(at), edit rng)
+    expect attempt(() => by_weight.save()).map(saved => Weighted<T>.restore(saved).items())
+      == all_back(by_weight.items(), back)
+
+    by_group.offer(at % 2, item, edit rng)
+    expect attempt(() => by_group.save()).map(saved => flatten(Stratified<Int, T>.restore(saved)))
+      == all_back(flatten(by_group), back)
+  }
+}
+
+fn flatten<T: Owned + Copy>(sampler: Stratified<Int, T>) -> List<T> {
+  sampler.items().values().flat_map(items => items)
+}
+
+// Saves a sampler after each key has had an item.
+fn check_keys<K: Key + Owned + Copy + Savable>(keys: [K], back: fn(K) -> K?) {
+  var rng = random.new(1), sampler = Stratified<K, Int>.new(1)
+  for key in keys {
+    sampler.offer(key, 0, edit rng)
+    saved = attempt(() => sampler.save())
+    expect saved.map(bytes => Stratified<K, Int>.restore(bytes).groups.keys())
+      == all_back(sampler.groups.keys(), back)
+  }
+}
+
+data Range { low: Small, high: Small = 1 } where low <= high
+Range is Bytes { skip high }
+
+fn range_back(range: Range) -> Range? {
+  if range.low <= 1 { Range { low: range.low } } else { none }
+}
+
+test "a condition may need a skipped field" (capacity: Capacity, ranges: List<Range>) {
+  check_items(capacity, ranges, range_back)
+}
+
+test "so may one that's inside an item" (capacity: Capacity, lists: List<List<Range>>) {
+  check_items(capacity, lists, list => all_back(list, range_back))
+}
+
+// It can be written with any number, but only read with one from 0 up.
+data Level { number: Small }
+
+Level is StandIn {
+  fn stand_in(self) -> Small { @number }
+
+  fn from_stand_in(take number: Small) -> Level? {
+    if number >= 0 { Level { number } } else { none }
+  }
+}
+
+fn level_back(level: Level) -> Level? {
+  if level.number >= 0 { level } else { none }
+}
+
+test "a type's own reader may refuse what it wrote" (capacity: Capacity, levels: List<Level>) {
+  check_items(capacity, levels, level_back)
+  check_keys(levels, level_back)
+}
+
+test "a tree may be around the limit on nesting" (capacity: Capacity, offsets: List<Small>) {
+  trees = offsets.first_items(8).map(offset => nested(100 + offset))
+  check_items(capacity, trees, tree => if tree.json().count("[") <= 100 { tree } else { none })
+}
