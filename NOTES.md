@@ -1,7 +1,7 @@
 # Notes
 
 ## Open questions about the spec
-- Is it acceptable that a sampler which has dropped items can't be given a larger capacity? The ticket allows any capacity, but the dropped items are gone. Filling the new room with later items would favor them (against rules 1 and 2), and leaving it empty would drop items while there's room (against rule 3). So we refuse just those changes. A server that raises its sample size has to keep the old size or start a new sample.
+None.
 
 ## Rules that must always hold
 1. In a uniform sample, no set of items is likelier than another of the same size.
@@ -11,17 +11,20 @@
 5. What happens in one group never changes another group's sample.
 6. A bad weight, skip or merge is refused, and leaves my sampler as it was, in every group. A merge that would take any count past 2^63 - 1 is a bad one.
 7. Memory follows the sample's size, in each group, however long the stream is. So does the size of a save.
-8. Saving and restoring, at any point and however often, never changes my sample or what it picks next.
+8. Saving and restoring, at any point and however often, never changes my sample or what it picks next, apart from what my own types leave out of a save.
 9. No bytes can crash my program: I get a refusal, or a sampler that's as safe to use as any other. Restoring takes time and memory that follow the bytes' length.
 10. Later releases go on reading today's saves.
 11. A change of capacity happens in full, in every group, or leaves my sampler as it was.
 12. Changing the capacity never changes a count.
+13. If saving gives me bytes, restoring them as the same types succeeds.
+14. A refused save doesn't crash my program, and leaves my sampler as it was.
 
 ## Other rules
 - A weight of -0 counts as 0.
 - A stratified sample is uniform in each group, with one capacity for all groups.
 - A refused merge takes no random numbers. If the capacities differ and a count would overflow too, it's refused for its capacity.
-- If there are several reasons to refuse a save, the first of these is given: a bad length or checksum, an unknown version, another kind, an impossible sampler, the wrong types.
+- Saving is refused only if restoring would be. It gives the first reason that it finds, going through the groups in order, with each key before its items.
+- If there are several reasons to refuse to restore a save, the first of these is given: a bad length or checksum, an unknown version, another kind, an impossible sampler, the wrong types.
 - A save of version 1 that names no known kind is damaged. Version 2 is only known for a weighted sampler.
 - A save holds each item and key as a run of bytes. If those can't be read, that counts as the wrong type, even if no type could read them.
 - If two keys were saved differently but are equal as the type asked for, that counts as the wrong type, and not as one group twice.

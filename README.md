@@ -100,7 +100,7 @@ fn main() {
 ```
 
 ## Saving and restoring
-`save()` returns bytes for you to store or send, and leaves the sampler as it was. `restore` makes the same sampler from them, in any run or on any machine. Neither takes random numbers. The bytes carry a version, and later releases will go on reading today's. Earlier releases can read them too, unless they're of a weighted sampler that's full and has dropped nothing, which is saved as version 2.
+`save()` returns bytes for you to store or send, or fails if they couldn't be restored. Either way, it leaves the sampler as it was. `restore` makes the same sampler from them, in any run or on any machine. Neither takes random numbers. The bytes carry a version, and later releases will go on reading today's. Earlier releases can read them too, unless they're of a weighted sampler that's full and has dropped nothing, which is saved as version 2.
 
 Your generator isn't saved. **Restarting with the same seed biases the sample,** since its numbers are used twice. So give each run a new seed, as this does:
 
@@ -163,7 +163,7 @@ fn main() {
 
 The checksum only catches accidents, so anyone can forge a possible sampler. That includes one whose count is already 2^63 - 1, which panics at the next offer like any other.
 
-**Which types can be saved.** Numbers, text, `data` records, variants, and lists, tuples and Maps of them need nothing from you. A record with private fields needs the line `T is Bytes`, and generic code can ask for `T: Owned + Copy + Savable`. A type that can't be copied, or that contains itself, can be sampled, but saving it doesn't compile. If your line for Bytes skips a field, that field is lost, and `save` panics if that leaves two groups with the same key.
+**Which types can be saved.** Numbers, text, `data` records, variants, and lists, tuples and Maps of them need nothing from you. A record with private fields needs the line `T is Bytes`, and generic code can ask for `T: Owned + Copy + Savable`. A type that can't be copied, or that contains itself, can be sampled, but saving it doesn't compile. A `json.Tree` can be saved if it's nested at most 100 levels deep, and its JSON is under 1 GiB. If your line for Bytes skips a field, that field comes back as its default, and `save` panics if that leaves two groups with the same key.
 
 **Mix-ups that go undetected.** A save doesn't name its types, so it's restored as any that its values fit:
 - An empty sample can be restored with any item type, and a sampler with no groups with any key type.
@@ -171,6 +171,42 @@ The checksum only catches accidents, so anyone can forge a possible sampler. Tha
 - Text passes for a list of bytes, and those for text if they're UTF-8. An F32 passes for an F64, a `T` for a `T?` and back, and a refined or distinct type for the one beneath it. Lists, Sets, tuples and Maps can pass for each other.
 - Records and variants are matched by 16-bit hashes of their fields' and cases' names, and not by their own. A field that wasn't saved is filled in if it's optional or has a default.
 - Nothing shows that a unit or a meaning has changed. For that, give your record a new `version` and an `upgrade` (`stet doc HOW.migrate`), which `restore` applies.
+
+## When saving is refused
+`save` reads each item and key back, and fails with a `CannotSave` in place of returning bytes that `restore` would refuse. That prints as a sentence too. You still have your sampler, and your last good save.
+
+| Case | Why | It can be saved again |
+|-|-|-|
+| `:unreadable_item` | An item can't be read back as its type. It may have a `json.Tree` that's over 100 levels deep, or a condition that's false once a skipped field has its default | Once that item has left the sample |
+| `:unreadable_key` | The same, of a group's key | Never, since a sampler keeps every group |
+
+**To sample bodies from strangers, keep them as bytes, as Text or as `json.RawJson`,** which can be saved however deep they are, and parse them when you use the sample. With a Tree, one caller could hold up your saves for as long as their request stays in the sample. It isn't enough that the body parsed, since putting it inside a larger Tree makes it deeper. If you do need Trees, test the whole of each one with `tree.is_within(json.max_size, 100)`, and offer a placeholder for one that fails, so that it's still counted.
+
+```stet
+import io
+import json
+import random
+import local/reservoir { CannotSave, Uniform }
+
+data Call { path: Text, body: json.RawJson }
+
+fn save(sampler: Uniform<Call>) {
+  io.save("calls.bin", sampler.save()) catch CannotSave(reason) {
+    Log.line("keeping the last save: {reason}")
+  }
+}
+
+fn main() {
+  var rng = random.new(Random.bytes(8).load_le64(0)), sampler = Uniform<Call>.new(1000)
+  for sent in [`{"id":1}`, "[".repeat(10_000) + "]".repeat(10_000)] {
+    body = json.RawJson.read_json(sent) else continue
+    sampler.offer(Call { path: "/orders", body }, edit rng)
+  }
+
+  save(sampler)
+  Console.print("Saved {Uniform<Call>.restore(io.read("calls.bin")).size()} calls")
+}
+```
 
 ## What's proved
 These hold whatever the random numbers are. They don't cover the odds, which are only tested. Nor do they rule out a panic, except where they say so.

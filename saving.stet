@@ -5,6 +5,21 @@ part of reservoir
 pub type BadSave = envelope.BadSave
 pub type Kind = envelope.Kind
 
+// Why a sampler wasn't saved: `restore` would have refused the bytes.
+pub type CannotSave =
+  | unreadable_item  // An item in the sample couldn't be read back as its type.
+  | unreadable_key   // A group's key couldn't be.
+
+CannotSave is Shown {
+  fn text(self) -> Text {
+    hint = "as when JSON is nested over 100 deep, or a condition needs a field that isn't saved"
+    match self {
+      :unreadable_item => "can't save an item that couldn't be restored, {hint}"
+      :unreadable_key => "can't save a key that couldn't be restored, {hint}"
+    }
+  }
+}
+
 // What saving needs of an item or a key. Numbers, text, variants and `data` records have it.
 pub trait Savable = encoding.Savable
 
@@ -13,11 +28,15 @@ Uniform<T: Owned + Copy + Savable> is Savable
 SavedWeighted is Savable
 Stratified<K: Key + Owned + Copy + Savable, T: Owned + Copy + Savable> is Savable
 
-// Returns bytes that `restore` turns back into this sampler. They don't include your generator.
-pub fn Uniform.save<T: Owned + Copy + Savable>(self) -> List<u8> {
-  claim envelope.is_intact(result)
+fn encode_item<T: Owned + Copy + Savable>(item: T) -> Encoded fails CannotSave {
+  encode(item) else fail :unreadable_item
+}
 
-  envelope.wrap(:uniform, bytes.encode(@convert(item => encode(item))))
+// Returns bytes that `restore` turns back into this sampler. They don't include your generator.
+pub fn Uniform.save<T: Owned + Copy + Savable>(self) -> List<u8> fails CannotSave {
+  claim if succeeds { envelope.is_intact(result) }
+
+  envelope.wrap(:uniform, bytes.encode(@convert(item => encode_item(item))))
 }
 
 // Returns the sampler that was saved. Don't give it random numbers that it has had before.
@@ -50,10 +69,10 @@ type SavedWeighted { lottery: Lottery<Encoded>, gap: Gap }
   claim if @lottery.capacity == 0 { @gap is :endless }
 
 // Returns bytes that `restore` turns back into this sampler. They don't include your generator.
-pub fn Weighted.save<T: Owned + Copy + Savable>(self) -> List<u8> {
-  claim envelope.is_intact(result)
+pub fn Weighted.save<T: Owned + Copy + Savable>(self) -> List<u8> fails CannotSave {
+  claim if succeeds { envelope.is_intact(result) }
 
-  sampler = SavedWeighted { lottery: @lottery.convert(item => encode(item)), gap: @gap }
+  sampler = SavedWeighted { lottery: @lottery.convert(item => encode_item(item)), gap: @gap }
 
   // Earlier releases only read version 1, so that's used whenever it says enough.
   version: u8 = if @lottery.is_full() and not @has_dropped { 2 } else { 1 }
@@ -88,13 +107,16 @@ fn SavedWeighted.is_possible(self) -> Bool {
 }
 
 // Returns bytes that `restore` turns back into this sampler. They don't include your generator.
-pub fn Stratified.save<K: Key + Owned + Copy + Savable, T: Owned + Copy + Savable>(
-  self,
-) -> List<u8> {
-  claim envelope.is_intact(result)
+pub fn Stratified.save<K: Key + Owned + Copy + Savable, T: Owned + Copy + Savable>(self) -> List<u8>
+    fails CannotSave {
+  claim if succeeds { envelope.is_intact(result) }
 
   var groups = Map<Encoded, Uniform<Encoded>>()
-  for key, group in @groups { groups[encode(key)] = group.convert(item => encode(item)) }
+  for key, group in @groups {
+    encoded = encode(key) else fail :unreadable_key
+    groups[encoded] = group.convert(item => encode_item(item))
+  }
+
   if groups.size < @groups.size {
     panic("the key type saves two different keys as the same bytes")
   }

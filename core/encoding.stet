@@ -7,10 +7,14 @@ pub trait Savable = Bytes<bytes.Anywhere>
 
 pub type Encoded = List<u8>
 
-pub fn encode<T: Owned + Copy + Savable>(value: T) -> Encoded {
-  claim decode<T>(result) succeeds
+// Returns none if the value couldn't be read back. A writer doesn't check all that a reader does,
+// such as a JSON tree's depth, or a `where` once the skipped fields have their defaults.
+pub fn encode<T: Owned + Copy + Savable>(value: T) -> Encoded? {
+  claim if result is some(encoded) { decode<T>(encoded) succeeds }
 
-  bytes.encode(Item { value })
+  encoded = bytes.encode(Item { value })
+  _ = decode<T>(encoded) catch _ { return none }
+  encoded
 }
 
 pub fn decode<T: Owned + Copy + Savable>(encoded: [u8]) -> T fails BadSave {

@@ -20,3 +20,4 @@ grep 'Of 1000 so far: ' printed
 grep 'Of 2000 so far: ' printed
 grep 'Of 5310 in all: ' printed
 grep 'Kept 10 of 10000: ' printed
+grep 'Saved 2 calls' printed

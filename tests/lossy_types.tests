@@ -4,11 +4,16 @@
 import bytes { Bytes }
 import json
 import random
-import reservoir { Savable, Stratified, Uniform, Weighted }
-import ./refused_saves { attempt, nested }
+import reservoir { CannotSave, Savable, Stratified, Uniform, Weighted }
+import ./refused_saves { nested }
 
 type Small = Int where -2 <= it <= 2
 type Capacity = Int where 0 <= it <= 3
+
+// Returns none if saving is refused.
+fn attempt(save: fn() -> List<u8> fails CannotSave) -> List<u8>? {
+  some(save()) catch _ { none }
+}
 
 // Returns what all the values come back as, or none if one of them can't.
 fn all_back<T: Owned + Copy>(values: [T], back: fn(T) -> T?) -> List<T>? {

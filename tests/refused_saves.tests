@@ -2,12 +2,7 @@
 import bytes { Bytes }
 import json
 import random
-import reservoir { Stratified, Uniform, Weighted }
-
-// Returns none if saving is refused.
-pub fn attempt<E>(save: fn() -> List<u8> fails E) -> List<u8>? {
-  some(save()) catch _ { none }
-}
+import reservoir { CannotSave, Stratified, Uniform, Weighted }
 
 // Returns an empty list inside other lists, so that there are `depth` in all.
 pub fn nested(depth: Int) -> json.Tree {
@@ -28,10 +23,10 @@ test "a uniform sample is restored or refused, however deep its tree is" {
   var rng = random.new(1), sampler = Uniform<json.Tree>.new(1000)
   sampler.offer_all(bodies(depth), edit rng)
   items = sampler.items()
-  if attempt(() => sampler.save()) is some(saved) {
-    expect Uniform<json.Tree>.restore(saved).items() == items
+  if depth <= 100 {
+    expect Uniform<json.Tree>.restore(sampler.save()).items() == items
   } else {
-    expect depth > 100
+    expect sampler.save() fails :unreadable_item
   }
 
   expect sampler.items() == items and sampler.size() == 1000 and sampler.seen == 1000
@@ -42,10 +37,10 @@ test "a weighted sample is restored or refused, however deep a field's tree is" 
   var rng = random.new(1), sampler = Weighted<Request>.new(1000)
   for id, body in bodies(depth) { sampler.offer(Request { id, body }, 1.0, edit rng) }
   items = sampler.items()
-  if attempt(() => sampler.save()) is some(saved) {
-    expect Weighted<Request>.restore(saved).items() == items
+  if depth <= 100 {
+    expect Weighted<Request>.restore(sampler.save()).items() == items
   } else {
-    expect depth > 100
+    expect sampler.save() fails :unreadable_item
   }
 
   expect sampler.items() == items and sampler.size() == 1000
@@ -56,10 +51,10 @@ test "a stratified sample is restored or refused, however deep its second group'
   var rng = random.new(1), sampler = Stratified<Int, Request>.new(1000)
   for id, body in bodies(depth) { sampler.offer(id / 500, Request { id, body }, edit rng) }
   items = sampler.items()
-  if attempt(() => sampler.save()) is some(saved) {
-    expect Stratified<Int, Request>.restore(saved).items() == items
+  if depth <= 100 {
+    expect Stratified<Int, Request>.restore(sampler.save()).items() == items
   } else {
-    expect depth > 100
+    expect sampler.save() fails :unreadable_item
   }
 
   expect sampler.items() == items
@@ -73,7 +68,7 @@ Bounds is Bytes { skip b }
 test "an item that needs its skipped field is refused, until it leaves the sample" {
   var rng = random.new(1), sampler = Uniform<Bounds>.new(2)
   sampler.offer(Bounds { a: 1, b: 2 }, edit rng)
-  expect attempt(() => sampler.save()) is none
+  expect sampler.save() fails :unreadable_item
   expect sampler.items() == [Bounds { a: 1, b: 2 }]
 
   sampler.set_capacity(0, edit rng)
@@ -90,6 +85,19 @@ test "a skipped field that the item can do without is just lost" {
 test "a key that needs its skipped field is refused" {
   var rng = random.new(1), sampler = Stratified<Bounds, Int>.new(2)
   sampler.offer(Bounds { a: 1, b: 2 }, 7, edit rng)
-  expect attempt(() => sampler.save()) is none
+  expect sampler.save() fails :unreadable_key
   expect sampler.items()[Bounds { a: 1, b: 2 }] == [7]
 }
+
+test "a stranger's body can always be saved as bytes, as text or as raw JSON" {
+  body = "[".repeat(10_000) + "]".repeat(10_000)
+  raw = json.RawJson.read_json(body) else panic("raw JSON can have any depth")
+  item = (copy body.bytes, body, raw)
+  var rng = random.new(1), sampler = Uniform<(List<u8>, Text, json.RawJson)>.new(1)
+  sampler.offer(item, edit rng)
+  restored = Uniform<(List<u8>, Text, json.RawJson)>.restore(sampler.save()).items()[0]
+  expect restored.0 == item.0 and restored.1 == body and restored.2.text() == body
+}
+
+expect "{CannotSave.unreadable_item}".starts_with("can't save an item that couldn't be restored")
+expect "{CannotSave.unreadable_key}".starts_with("can't save a key that couldn't be restored")
