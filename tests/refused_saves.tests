@@ -101,3 +101,25 @@ test "a stranger's body can always be saved as bytes, as text or as raw JSON" {
 
 expect "{CannotSave.unreadable_item}".starts_with("can't save an item that couldn't be restored")
 expect "{CannotSave.unreadable_key}".starts_with("can't save a key that couldn't be restored")
+
+data Pair { a: Int, b: Int = 0 }
+Pair is Bytes { skip b }
+
+fn sampler_of(keys: [Pair]) -> Stratified<Pair, Int> {
+  var rng = random.new(1), sampler = Stratified<Pair, Int>.new(2)
+  for at, key in keys { sampler.offer(key, at, edit rng) }
+  sampler
+}
+
+test "keys that differ only in a skipped field are refused, and keep their groups" {
+  keys = [Pair { a: 1, b: 2 }, Pair { a: 1, b: 3 }]
+  sampler = sampler_of(keys)
+  expect sampler.save() fails _
+  expect sampler.items() == Map.of_pairs([(keys[0], [0]), (keys[1], [1])])
+}
+
+test "keys that differ in a saved field just lose the skipped one" {
+  saved = sampler_of([Pair { a: 1, b: 2 }, Pair { a: 2, b: 3 }]).save()
+  expect Stratified<Pair, Int>.restore(saved).items()
+    == Map.of_pairs([(Pair { a: 1, b: 0 }, [0]), (Pair { a: 2, b: 0 }, [1])])
+}

@@ -1,8 +1,6 @@
 import bytes { Bytes }
 import random
 import reservoir { Stratified, Uniform }
-import sim
-import tasks
 import ./forgery { TwoGroups }
 import ./saved_uniform
 
@@ -90,16 +88,4 @@ test "keys that are only equal as the type asked for aren't damage" {
   expect Stratified<Town, Int>.restore(sampler.save()).seen(Town { town: 1 }) == 1
   sampler.offer(Address { town: 1, street: 2 }, 0, edit rng)
   expect Stratified<Town, Int>.restore(sampler.save()) fails :wrong_types
-}
-
-data Session { user: Int, token: Int = 0 }
-Session is Bytes { skip token }
-
-test "saving panics, and doesn't lose a group, if the key type leaves out what tells two apart" {
-  sim.allow_panics(1)
-  expect tasks.isolated(() => {
-    var rng = random.new(1), sampler = Stratified<Session, Int>.new(1)
-    for token in 0..2 { sampler.offer(Session { user: 1, token }, 0, edit rng) }
-    sampler.save()
-  }) fails tasks.StopReport { .. }
 }
