@@ -59,11 +59,16 @@ pub data Bounds { a: Int, b: Int = 0 } where a <= b
 pub Bounds is Bytes { skip b }
 
 // No sample makes saving panic.
-pub fn saving_is_safe(uniform: Uniform<Bounds>, weighted: Weighted<Bounds>) {
+pub fn saving_is_safe(
+  uniform: Uniform<Bounds>,
+  weighted: Weighted<Bounds>,
+  stratified: Stratified<Bounds, Bounds>,
+) {
   claim never panics
 
   { _ = uniform.save() } catch _ {}
   { _ = weighted.save() } catch _ {}
+  { _ = stratified.save() } catch _ {}
 }
 
 // A restored sampler has the original's capacity, counts and amount to skip. That its save is

@@ -49,14 +49,19 @@ fn flatten<T: Owned + Copy>(sampler: Stratified<Int, T>) -> List<T> {
   sampler.items().values().flat_map(items => items)
 }
 
-// Saves a sampler after each key has had an item.
+// Saves a sampler after each key has had an item. Keys also have to come back different.
 fn check_keys<K: Key + Owned + Copy + Savable>(keys: [K], back: fn(K) -> K?) {
   var rng = random.new(1), sampler = Stratified<K, Int>.new(1)
   for key in keys {
     sampler.offer(key, 0, edit rng)
     saved = attempt(() => sampler.save())
-    expect saved.map(bytes => Stratified<K, Int>.restore(bytes).groups.keys())
-      == all_back(sampler.groups.keys(), back)
+    restored = saved.map(bytes => Stratified<K, Int>.restore(bytes).groups.keys())
+    if all_back(sampler.groups.keys(), back) is some(expected)
+        and Set.of(expected).size == expected.size {
+      expect restored == expected
+    } else {
+      expect restored is none
+    }
   }
 }
 
@@ -69,6 +74,7 @@ fn range_back(range: Range) -> Range? {
 
 test "a condition may need a skipped field" (capacity: Capacity, ranges: List<Range>) {
   check_items(capacity, ranges, range_back)
+  check_keys(ranges, range_back)
 }
 
 test "so may one that's inside an item" (capacity: Capacity, lists: List<List<Range>>) {
@@ -93,6 +99,18 @@ fn level_back(level: Level) -> Level? {
 test "a type's own reader may refuse what it wrote" (capacity: Capacity, levels: List<Level>) {
   check_items(capacity, levels, level_back)
   check_keys(levels, level_back)
+}
+
+// It's written with its sign, and read without it.
+data Distance { number: Small }
+
+Distance is StandIn {
+  fn stand_in(self) -> Small { @number }
+  fn from_stand_in(take number: Small) -> Distance? { Distance { number: number.abs() } }
+}
+
+test "keys that are written differently may come back equal" (distances: List<Distance>) {
+  check_keys(distances, distance => Distance { number: distance.number.abs() })
 }
 
 test "a tree may be around the limit on nesting" (capacity: Capacity, offsets: List<Small>) {
