@@ -163,7 +163,7 @@ fn main() {
 
 The checksum only catches accidents, so anyone can forge a possible sampler. That includes one whose count is already 2^63 - 1, which panics at the next offer like any other.
 
-**Which types can be saved.** Numbers, text, `data` records, variants, and lists, tuples and Maps of them need nothing from you. A record with private fields needs the line `T is Bytes`, and generic code can ask for `T: Owned + Copy + Savable`. A type that can't be copied, or that contains itself, can be sampled, but saving it doesn't compile. A `json.Tree` can be saved if it's nested at most 100 levels deep, and its JSON is under 1 GiB. If your line for Bytes skips a field, that field comes back as its default, and `save` panics if that leaves two groups with the same key.
+**Which types can be saved.** Numbers, text, `data` records, variants, and lists, tuples and Maps of them need nothing from you. A record with private fields needs the line `T is Bytes`, and generic code can ask for `T: Owned + Copy + Savable`. A type that can't be copied, or that contains itself, can be sampled, but saving it doesn't compile. A `json.Tree` can be saved if it's nested at most 100 levels deep, and its JSON is under 1 GiB. If your line for Bytes skips a field, that field comes back as its default.
 
 **Mix-ups that go undetected.** A save doesn't name its types, so it's restored as any that its values fit:
 - An empty sample can be restored with any item type, and a sampler with no groups with any key type.
@@ -179,6 +179,7 @@ The checksum only catches accidents, so anyone can forge a possible sampler. Tha
 |-|-|-|
 | `:unreadable_item` | An item can't be read back as its type. It may have a `json.Tree` that's over 100 levels deep, or a condition that's false once a skipped field has its default | Once that item has left the sample |
 | `:unreadable_key` | The same, of a group's key | Never, since a sampler keeps every group |
+| `:equal_keys` | Two groups' keys would come back equal, as when they differ only in a skipped field | Never, so choose keys that are saved whole |
 
 **To sample bodies from strangers, keep them as bytes, as Text or as `json.RawJson`,** which can be saved however deep they are, and parse them when you use the sample. With a Tree, one caller could hold up your saves for as long as their request stays in the sample. It isn't enough that the body parsed, since putting it inside a larger Tree makes it deeper. If you do need Trees, test the whole of each one with `tree.is_within(json.max_size, 100)`, and offer a placeholder for one that fails, so that it's still counted.
 
@@ -252,6 +253,5 @@ The proofs are checked with Int or the demo's record as the item type, and mostl
 These panic if they fail. Tests try them with extreme weights and random numbers.
 - The floating-point arithmetic never gives a NaN or an infinity where a number is needed, or a negative gap.
 - An offer doesn't take a uniform sampler's count, or a group's, past 2^63 - 1.
-- No two groups' keys are saved as the same bytes.
 
 The times under Cost were measured by hand, and nothing checks them. Nor does anything check that restoring takes time in proportion to the bytes, which was measured up to 20 million items.

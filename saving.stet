@@ -9,6 +9,7 @@ pub type Kind = envelope.Kind
 pub type CannotSave =
   | unreadable_item  // An item in the sample couldn't be read back as its type.
   | unreadable_key   // A group's key couldn't be.
+  | equal_keys       // Two groups' keys would be read back as the same key.
 
 CannotSave is Shown {
   fn text(self) -> Text {
@@ -16,6 +17,7 @@ CannotSave is Shown {
     match self {
       :unreadable_item => "can't save an item that couldn't be restored, {hint}"
       :unreadable_key => "can't save a key that couldn't be restored, {hint}"
+      :equal_keys => "can't save two groups whose keys would be equal once they're restored"
     }
   }
 }
@@ -29,7 +31,8 @@ SavedWeighted is Savable
 Stratified<K: Key + Owned + Copy + Savable, T: Owned + Copy + Savable> is Savable
 
 fn encode_item<T: Owned + Copy + Savable>(item: T) -> Encoded fails CannotSave {
-  encode(item) else fail :unreadable_item
+  (encoded, _) = encode(item) else fail :unreadable_item
+  encoded
 }
 
 // Returns bytes that `restore` turns back into this sampler. They don't include your generator.
@@ -111,14 +114,11 @@ pub fn Stratified.save<K: Key + Owned + Copy + Savable, T: Owned + Copy + Savabl
     fails CannotSave {
   claim if succeeds { envelope.is_intact(result) }
 
-  var groups = Map<Encoded, Uniform<Encoded>>()
+  var groups = Map<Encoded, Uniform<Encoded>>(), restored_keys = Set<K>()
   for key, group in @groups {
-    encoded = encode(key) else fail :unreadable_key
+    (encoded, restored) = encode(key) else fail :unreadable_key
+    if not restored_keys.add(restored) { fail :equal_keys }
     groups[encoded] = group.convert(item => encode_item(item))
-  }
-
-  if groups.size < @groups.size {
-    panic("the key type saves two different keys as the same bytes")
   }
 
   sampler = Stratified<Encoded, Encoded> { capacity: @capacity, groups }

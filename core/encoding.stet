@@ -7,14 +7,17 @@ pub trait Savable = Bytes<bytes.Anywhere>
 
 pub type Encoded = List<u8>
 
-// Returns none if the value couldn't be read back. A writer doesn't check all that a reader does,
-// such as a JSON tree's depth, or a `where` once the skipped fields have their defaults.
-pub fn encode<T: Owned + Copy + Savable>(value: T) -> Encoded? {
-  claim if result is some(encoded) { decode<T>(encoded) succeeds }
+// Returns the value's bytes and what they're read back as, or none if they can't be. A writer
+// doesn't check all that a reader does, such as a JSON tree's depth, or a `where` once the skipped
+// fields have their defaults.
+pub fn encode<T: Owned + Copy + Savable>(value: T) -> (Encoded, T)? {
+  claim if result is some((encoded, read_back)) {
+    decode<T>(encoded) returns decoded and identical(decoded, read_back)
+  }
 
   encoded = bytes.encode(Item { value })
-  _ = decode<T>(encoded) catch _ { return none }
-  encoded
+  read_back = decode<T>(encoded) catch _ { return none }
+  (encoded, read_back)
 }
 
 pub fn decode<T: Owned + Copy + Savable>(encoded: [u8]) -> T fails BadSave {

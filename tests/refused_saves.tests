@@ -99,9 +99,6 @@ test "a stranger's body can always be saved as bytes, as text or as raw JSON" {
   expect restored.0 == item.0 and restored.1 == body and restored.2.text() == body
 }
 
-expect "{CannotSave.unreadable_item}".starts_with("can't save an item that couldn't be restored")
-expect "{CannotSave.unreadable_key}".starts_with("can't save a key that couldn't be restored")
-
 data Pair { a: Int, b: Int = 0 }
 Pair is Bytes { skip b }
 
@@ -114,7 +111,7 @@ fn sampler_of(keys: [Pair]) -> Stratified<Pair, Int> {
 test "keys that differ only in a skipped field are refused, and keep their groups" {
   keys = [Pair { a: 1, b: 2 }, Pair { a: 1, b: 3 }]
   sampler = sampler_of(keys)
-  expect sampler.save() fails _
+  expect sampler.save() fails :equal_keys
   expect sampler.items() == Map.of_pairs([(keys[0], [0]), (keys[1], [1])])
 }
 
@@ -123,3 +120,7 @@ test "keys that differ in a saved field just lose the skipped one" {
   expect Stratified<Pair, Int>.restore(saved).items()
     == Map.of_pairs([(Pair { a: 1, b: 0 }, [0]), (Pair { a: 2, b: 0 }, [1])])
 }
+
+expect "{CannotSave.unreadable_item}".starts_with("can't save an item that couldn't be restored")
+expect "{CannotSave.unreadable_key}".starts_with("can't save a key that couldn't be restored")
+expect "{CannotSave.equal_keys}".starts_with("can't save two groups whose keys would be equal")
