@@ -1,0 +1,74 @@
+#!/bin/sh
+# In a program of its own, saves a record and records the saved types. Then it changes the record.
+set -eu
+package=$PWD
+program=$(mktemp -d)
+trap 'rm -rf "$program"' EXIT
+cd "$program"
+mkdir src
+cp "$package/package.stet" .
+stet add "$package" local/reservoir > log 2>&1 || { cat log; exit 1; }
+
+stop() { echo "$1"; cat log; exit 1; }
+
+# Writes a program with these declarations, whose main has this body.
+write_program() {
+  cat > src/main.stet <<END
+import bytes { Bytes }
+import io
+import random
+import local/reservoir { Stratified, Uniform, Weighted }
+
+$1
+
+fn main() {
+  $2
+}
+END
+}
+
+# Starts again with these declarations, saves a sampler of this type after one offer, and records
+# the saved types.
+release() {
+  sampler=$2
+  rm -rf saved released
+  write_program "$1" "var rng = random.new(1), sampler = $sampler.new(2)
+  sampler.offer($3, edit rng)
+  io.save(\"sample.bin\", sampler.save())
+  _ = $sampler.restore(io.read(\"sample.bin\"))"
+  { stet run && stet accept; } > log 2>&1 || stop "couldn't release: $1"
+  mv saved released
+}
+
+# Changes the declarations of the last release.
+change_to() {
+  rm -rf saved
+  cp -R released saved
+  write_program "$1" "Console.print(\"{$sampler.restore(io.read(\"sample.bin\")).items()}\")"
+}
+
+vouch() { stet accept src/main.stet from_deps/local_reservoir/core/encoding.Item:same; }
+
+# This change has to stop the build with these words, even after vouching for the package's type.
+expect_stop() {
+  change_to "$2"
+  ! vouch > log 2>&1 || stop "vouching got this through: $2"
+  ! stet build --dev > log 2>&1 || stop "this was built: $2"
+  grep old-bytes log | grep -qF "$1" || stop "the error doesn't say $1: $2"
+}
+
+# After this change, and vouching, the save has to come back like this.
+expect_sample() {
+  change_to "$2"
+  { vouch && stet run; } > log 2>&1 || stop "this didn't run: $2"
+  grep -qxF "$1" log || stop "this didn't restore $1: $2"
+}
+
+release 'data Request { id: Int, path: Text = "", ms: Int? }' \
+  'Uniform<Request>' 'Request { id: 1, path: "/a", ms: 5 }'
+
+expect_sample '[Request { id: 1, path: "/a", ms: some(5), size: 0 }]' \
+  'data Request { id: Int, path: Text = "", ms: Int?, size: Int = 0 }'
+expect_stop Request.path 'data Request { id: Int, url: Text = "", ms: Int? }'
+expect_stop Request.path 'data Request { id: Int, ms: Int? }'
+expect_stop Request.ms 'data Request { id: Int, path: Text = "", ms: Duration? }'
