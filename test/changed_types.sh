@@ -72,3 +72,32 @@ expect_sample '[Request { id: 1, path: "/a", ms: some(5), size: 0 }]' \
 expect_stop Request.path 'data Request { id: Int, url: Text = "", ms: Int? }'
 expect_stop Request.path 'data Request { id: Int, ms: Int? }'
 expect_stop Request.ms 'data Request { id: Int, path: Text = "", ms: Duration? }'
+
+# Wherever a sampler holds a record, every change that could harm an old save is stopped by name.
+fields='id: Int, path: Text = "", ms: Int?'
+request='Request { id: 1, path: "/a", ms: 5 }'
+for place in item weighted_item key list field; do
+  around=
+  case $place in
+    item) set -- 'Uniform<Request>' "$request" ;;
+    weighted_item) set -- 'Weighted<Request>' "$request, 1.0" ;;
+    key) set -- 'Stratified<Request, Int>' "$request, 0" ;;
+    list) set -- 'Stratified<Int, List<Request>>' "0, [$request]" ;;
+    field) set -- 'Uniform<Visit>' "Visit { request: $request }"
+      around='data Visit { request: Request }' ;;
+  esac
+
+  release "data Request { $fields }
+$around" "$1" "$2"
+
+  while IFS='|' read -r name changed; do
+    expect_stop "$name" "data Request { $changed }
+$around" < /dev/null
+  done <<'END'
+Request.path|id: Int, url: Text = "", ms: Int?
+Request.ms|id: Int, path: Text = "", ms: Duration?
+Request.ms|id: Int, path: Text = "", ms: Int
+Request.id|id: u8, path: Text = "", ms: Int?
+Request.size|id: Int, path: Text = "", ms: Int?, size: Int
+END
+done
