@@ -209,6 +209,36 @@ fn main() {
 }
 ```
 
+## Changing a saved record
+Declare an item or a key like this, and put even a single number in a record. Before each release, run `stet accept` to record your saved types, and commit the folder saved/. From then on, a change that would lose or misread an old save stops your build, and the error names the field, or shows a value that no longer fits. That covers the records inside this one too.
+
+```stet
+import bytes { Bytes }
+
+data Request { id: Int, path: Text = "", ms: Int? }
+Request is Bytes { is_saved = true }
+```
+
+| To | Do this | In an old save |
+|-|-|-|
+| Add a field | Give it a default, or make it optional | It gets its default, or none |
+| Reorder fields, make one optional, or widen an integer or a `where` | Just change it | Nothing changes |
+| Rename `path` to `url` | Keep its saved name, with `Request is Bytes { is_saved = true; url as "path" }` | It keeps its value |
+| Drop `path` | Retire its name, with `Request is Bytes { is_saved = true; removed = ["path"] }` | Its value is lost |
+| Change a field's type, unit or default, add a required field, or narrow a `where` | Upgrade the record (below) | It's converted |
+
+Stet can't notice two things. One is a unit or a meaning that changes while the field's name and type stay the same. The other is a change to a key that makes two saved keys equal, such as dropping the field that told them apart, after which `restore` refuses that save as `:wrong_types`.
+
+**If the build stops with "The code that reads or writes `Item` has changed".** `Item` is this package's wrapper around your type, so expect that after every change to your record, even a safe one. First fix any other `old-bytes` errors, which name your own types. Then run this, with your own main file:
+
+```sh
+stet accept src/main.stet from_deps/local_reservoir/core/encoding.Item:same
+```
+
+That only vouches for the wrapper, so a harmful change to your record is still stopped. Don't use the `:lost` that the errors also offer, or `:same` on a type of your own, which turn that check off. There are two cases where vouching for `Item` isn't safe:
+- **You last ran `stet accept` with an earlier release of this package,** and your record has no line for Bytes. Its fields weren't recorded then. So undo your change, run `stet accept` with this release, and make the change again.
+- **You changed an item or a key that isn't a record or a variant,** such as an Int to a Duration. Nothing checks that, so restore the save as the old type, or start a new sample.
+
 ## What's proved
 These hold whatever the random numbers are. They don't cover the odds, which are only tested. Nor do they rule out a panic, except where they say so.
 

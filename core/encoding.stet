@@ -21,6 +21,9 @@ pub fn encode<T: Owned + Copy + Savable>(value: T) -> (Encoded, T)? {
 }
 
 pub fn decode<T: Owned + Copy + Savable>(encoded: [u8]) -> T fails BadSave {
+  // Stet can't see T through Item's reader, so this has it check T's own changes between releases.
+  _ = format.to_keep<T, bytes.Format<bytes.Anywhere>>
+
   item = bytes.try_decode<Item<T>>(encoded) else fail :wrong_types
   item.value
 }
@@ -30,7 +33,8 @@ pub fn decode<T: Owned + Copy + Savable>(encoded: [u8]) -> T fails BadSave {
 type Item<T: Owned> { value: T }
 
 // It's written by hand because `stet add` can't prove the code that Stet derives for a record with
-// a field of the user's type, and would tell every user that this package isn't ready.
+// a field of the user's type, and would tell every user that this package isn't ready. Editing it
+// would stop the build of every user who has recorded their saved types.
 Item<T: Owned + Savable> is Savable {
   inline fn features() -> format.Features { T.features() }
 

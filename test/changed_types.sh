@@ -47,7 +47,11 @@ change_to() {
   write_program "$1" "Console.print(\"{$sampler.restore(io.read(\"sample.bin\")).items()}\")"
 }
 
-vouch() { stet accept src/main.stet from_deps/local_reservoir/core/encoding.Item:same; }
+# Runs README.md's command, which vouches for the package's own type.
+vouch() { $(grep '^stet accept .*:same$' "$package/README.md"); }
+
+# Prints README.md's line for Request that has these words.
+readme_line() { grep -o "Request is Bytes {[^}]*$1[^}]*}" "$package/README.md" | head -n 1; }
 
 # This change has to stop the build with these words, even after vouching for the package's type.
 expect_stop() {
@@ -64,18 +68,36 @@ expect_sample() {
   grep -qxF "$1" log || stop "this didn't restore $1: $2"
 }
 
-release 'data Request { id: Int, path: Text = "", ms: Int? }' \
-  'Uniform<Request>' 'Request { id: 1, path: "/a", ms: 5 }'
-
-expect_sample '[Request { id: 1, path: "/a", ms: some(5), size: 0 }]' \
-  'data Request { id: Int, path: Text = "", ms: Int?, size: Int = 0 }'
-expect_stop Request.path 'data Request { id: Int, url: Text = "", ms: Int? }'
-expect_stop Request.path 'data Request { id: Int, ms: Int? }'
-expect_stop Request.ms 'data Request { id: Int, path: Text = "", ms: Duration? }'
-
-# Wherever a sampler holds a record, every change that could harm an old save is stopped by name.
 fields='id: Int, path: Text = "", ms: Int?'
 request='Request { id: 1, path: "/a", ms: 5 }'
+
+# A record that's declared as README.md says, and a plain one, can be changed in the same ways.
+for line in "$(readme_line is_saved)" ''; do
+  release "data Request { $fields }
+$line" 'Uniform<Request>' "$request"
+
+  expect_stop Request.path "data Request { id: Int, url: Text = \"\", ms: Int? }
+$line"
+  expect_stop Request.path "data Request { id: Int, ms: Int? }
+$line"
+  expect_stop Request.ms "data Request { id: Int, path: Text = \"\", ms: Duration? }
+$line"
+
+  expect_sample '[Request { id: 1, path: "/a", ms: some(5), size: 0 }]' \
+    "data Request { $fields, size: Int = 0 }
+$line"
+  expect_sample '[Request { ms: some(5), id: some(1), path: "/a" }]' \
+    "data Request { ms: Int?, id: Int?, path: Text = \"\" }
+$line"
+  expect_sample '[Request { id: 1, url: "/a", ms: some(5) }]' \
+    "data Request { id: Int, url: Text = \"\", ms: Int? }
+$(readme_line 'url as')"
+  expect_sample '[Request { id: 1, ms: some(5) }]' "data Request { id: Int, ms: Int? }
+$(readme_line removed)"
+done
+
+# Wherever a sampler holds a record, every change that could harm an old save is stopped by name.
+# For a narrower type, the error shows a value that no longer fits.
 for place in item weighted_item key list field; do
   around=
   case $place in
@@ -97,7 +119,7 @@ $around" < /dev/null
 Request.path|id: Int, url: Text = "", ms: Int?
 Request.ms|id: Int, path: Text = "", ms: Duration?
 Request.ms|id: Int, path: Text = "", ms: Int
-Request.id|id: u8, path: Text = "", ms: Int?
+Request { id: -1,|id: u8, path: Text = "", ms: Int?
 Request.size|id: Int, path: Text = "", ms: Int?, size: Int
 END
 done
