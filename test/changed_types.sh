@@ -123,3 +123,13 @@ Request { id: -1,|id: u8, path: Text = "", ms: Int?
 Request.size|id: Int, path: Text = "", ms: Int?, size: Int
 END
 done
+
+# README.md says to give a record a new version and an upgrade.
+release 'data Price { dollars: u32 }' 'Uniform<Price>' 'Price { dollars: 3 }'
+expect_sample '[Price { cents: 300 }]' 'data PriceV1 is Bytes { dollars: u32 }
+data Price { cents: Int }
+
+Price is Bytes {
+  version = 2
+  fn upgrade(take old: PriceV1) -> Price { Price { cents: Int(old.dollars) * 100 } }
+}'
