@@ -124,12 +124,31 @@ Request.size|id: Int, path: Text = "", ms: Int?, size: Int
 END
 done
 
-# README.md says to give a record a new version and an upgrade.
-release 'data Price { dollars: u32 }' 'Uniform<Price>' 'Price { dollars: 3 }'
-expect_sample '[Price { cents: 300 }]' 'data PriceV1 is Bytes { dollars: u32 }
-data Price { cents: Int }
+# Makes README.md's program that has these words the main file.
+use_readme_program() {
+  awk -v words="$1" '
+    /^```/ { if (index(block, words)) printf "%s", block; block = ""; is_code = /^```stet/; next }
+    is_code { block = block $0 "\n" }
+  ' "$package/README.md" > src/main.stet
+  grep -q '^fn main' src/main.stet || { echo "README.md has no program with $1"; exit 1; }
+}
 
-Price is Bytes {
-  version = 2
-  fn upgrade(take old: PriceV1) -> Price { Price { cents: Int(old.dollars) * 100 } }
-}'
+# The upgraded program has to restore 300, and then again from its own save.
+expect_cents() {
+  for _ in first second; do
+    stet run > log 2>&1 || stop "the upgrade didn't run"
+    grep -qxF '[Price { cents: 300 }]' log || stop "the upgrade didn't restore 300"
+  done
+}
+
+# README.md's upgrade runs as it's shown, whether or not the saved types were recorded.
+for is_recorded in false true; do
+  rm -rf saved
+  use_readme_program 'Price { dollars: 3 }'
+  stet run > log 2>&1 || stop "the price wasn't saved"
+  if $is_recorded; then stet accept > log 2>&1 || stop "the price wasn't recorded"; fi
+
+  use_readme_program 'fn upgrade'
+  if $is_recorded; then vouch > log 2>&1 || stop "the upgrade wasn't accepted"; fi
+  expect_cents
+done
