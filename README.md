@@ -170,7 +170,7 @@ The checksum only catches accidents, so anyone can forge a possible sampler. Tha
 - Integers of any width, Bools, Chars, Decimals, Durations, Moments and dates are all saved as whole numbers. An Int of 1 can come back as `true`, as a microsecond or as 0.01.
 - Text passes for a list of bytes, and those for text if they're UTF-8. An F32 passes for an F64, a `T` for a `T?` and back, and a refined or distinct type for the one beneath it. Lists, Sets, tuples and Maps can pass for each other.
 - Records and variants are matched by 16-bit hashes of their fields' and cases' names, and not by their own. A field that wasn't saved is filled in if it's optional or has a default.
-- Nothing shows that a unit or a meaning has changed. For that, give your record a new `version` and an `upgrade` (`stet doc HOW.migrate`), which `restore` applies.
+- Nothing shows that a unit or a meaning has changed. For that, upgrade your record (below).
 
 ## When saving is refused
 `save` reads each item and key back, and fails with a `CannotSave` in place of returning bytes that `restore` would refuse. That prints as a sentence too. You still have your sampler, and your last good save.
@@ -235,9 +235,55 @@ Stet can't notice two things. One is a unit or a meaning that changes while the 
 stet accept src/main.stet from_deps/local_reservoir/core/encoding.Item:same
 ```
 
-That only vouches for the wrapper, so a harmful change to your record is still stopped. Don't use the `:lost` that the errors also offer, or `:same` on a type of your own, which turn that check off. There are two cases where vouching for `Item` isn't safe:
+That only vouches for the wrapper, so a harmful change to your record is still stopped. Don't use the `:lost` that the errors also offer, which gives up your old saves, or `:same` on a type of your own, except as below. There are two cases where vouching for `Item` isn't safe:
 - **You last ran `stet accept` with an earlier release of this package,** and your record has no line for Bytes. Its fields weren't recorded then. So undo your change, run `stet accept` with this release, and make the change again.
 - **You changed an item or a key that isn't a record or a variant,** such as an Int to a Duration. Nothing checks that, so restore the save as the old type, or start a new sample.
+
+### Upgrading a record
+Say that you released this, and ran `stet accept`:
+
+```stet
+import bytes { Bytes }
+import io
+import random
+import local/reservoir { Uniform }
+
+data Price { dollars: u32 }
+Price is Bytes { is_saved = true }
+
+fn main() {
+  var rng = random.new(Random.bytes(8).load_le64(0)), sampler = Uniform<Price>.new(10)
+  sampler.offer(Price { dollars: 3 }, edit rng)
+  io.save("prices.bin", sampler.save())
+}
+```
+
+To change to cents, keep the old record under another name, and give the new one `version = 2` and an `upgrade`. Its line needs `is_saved = true`, and so does the line of any item or key that holds it, even if they had none before.
+
+```stet
+import bytes { Bytes }
+import io
+import local/reservoir { Uniform }
+
+data PriceV1 is Bytes { dollars: u32 }
+data Price { cents: Int }
+
+Price is Bytes {
+  is_saved = true
+  version = 2
+  fn upgrade(take old: PriceV1) -> Price { Price { cents: Int(old.dollars) * 100 } }
+}
+
+fn main() {
+  sampler = Uniform<Price>.restore(io.read("prices.bin"))
+  Console.print("{sampler.items()}")
+  io.save("prices.bin", sampler.save())
+}
+```
+
+Then, if you've recorded your saved types, run the `stet accept` command above. The program prints `[Price { cents: 300 }]` on every run, since a save has each record's version. Keep PriceV1 for as long as you have old saves. `stet doc HOW.migrate` has more.
+
+An upgrade has to convert every old value. If `dollars` was an Int, multiplying it could overflow, so the build stops with "may fail on a value that was saved". Say what you really saved, as in `data PriceV1 is Bytes { dollars: Int } where 0 <= dollars <= 1_000_000_000`, and add `src/main.Price:same` to that command. A save with a price outside that range is then refused.
 
 ## What's proved
 These hold whatever the random numbers are. They don't cover the odds, which are only tested. Nor do they rule out a panic, except where they say so.

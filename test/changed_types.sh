@@ -48,7 +48,7 @@ change_to() {
 }
 
 # Runs README.md's command, which vouches for the package's own type.
-vouch() { $(grep '^stet accept .*:same$' "$package/README.md"); }
+vouch() { $(grep '^stet accept .*:same$' "$package/README.md") "$@"; }
 
 # Prints README.md's line for Request that has these words.
 readme_line() { grep -o "Request is Bytes {[^}]*$1[^}]*}" "$package/README.md" | head -n 1; }
@@ -152,3 +152,17 @@ for is_recorded in false true; do
   if $is_recorded; then vouch > log 2>&1 || stop "the upgrade wasn't accepted"; fi
   expect_cents
 done
+
+# So does its advice for dollars that were an Int, here in a record that had no line.
+rm -rf saved
+use_readme_program 'Price { dollars: 3 }'
+sed -e 's/dollars: u32/dollars: Int/' -e '/^Price is Bytes/d' src/main.stet > edited
+mv edited src/main.stet
+{ stet run && stet accept; } > log 2>&1 || stop "the Int wasn't saved"
+
+use_readme_program 'fn upgrade'
+bounded=$(grep -o 'data PriceV1 is Bytes { dollars: Int } where [^`]*' "$package/README.md")
+sed "s/^data PriceV1.*/$bounded/" src/main.stet > edited
+mv edited src/main.stet
+vouch src/main.Price:same > log 2>&1 || stop "the Int's upgrade wasn't accepted"
+expect_cents
