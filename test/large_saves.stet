@@ -1,6 +1,7 @@
 // Saves and restores large samplers under a memory limit, and prints how long that took.
+import json
 import random
-import reservoir { Stratified, Uniform, Weighted }
+import reservoir { CannotSave, Stratified, Uniform, Weighted }
 import tasks
 
 const size = 1_000_000
@@ -34,11 +35,27 @@ fn check_stratified(edit rng: random.Rng) {
   report("stratified", saved, Stratified<Int, Int>.restore(saved).save(), start)
 }
 
+// One item in a million is nested far too deep.
+fn check_refusal(edit rng: random.Rng) {
+  var sampler = Uniform<json.Tree>.new(size), deep = json.Tree.list([])
+  for _ in 0..100_000 { deep = :list([deep]) }
+  for item in 1..size { sampler.offer(json.from_int(item), edit rng) }
+  sampler.offer(deep, edit rng)
+  start = Clock.monotonic()
+  _ = sampler.save() catch CannotSave(reason) {
+    Console.print("refused in {Clock.monotonic() - start}: {reason}")
+    return
+  }
+
+  panic("a tree that's too deep was saved")
+}
+
 fn main() {
   tasks.isolated(limits: tasks.Limits { memory: 400 * size }, () => {
     var rng = random.new(1)
     check_uniform(edit rng)
     check_weighted(edit rng)
     check_stratified(edit rng)
+    check_refusal(edit rng)
   })
 }

@@ -113,6 +113,18 @@ test "keys that are written differently may come back equal" (distances: List<Di
   check_keys(distances, distance => Distance { number: distance.number.abs() })
 }
 
+// Stet wouldn't write these two types by themselves, but earlier releases of this package did.
+test "a Set's items may come back equal" (capacity: Capacity, lists: List<List<Range>>) {
+  check_items(capacity, lists.map(list => Set.of(list.first_items(2))), set => {
+    restored = Set.of(try all_back(set.keys(), range_back))
+    if restored.size == set.size { restored } else { none }
+  })
+}
+
+test "an optional may hold another" (capacity: Capacity, numbers: List<Small?>) {
+  check_items<Small??>(capacity, numbers.map(number => some(number)), item => some(item))
+}
+
 test "a tree may be around the limit on nesting" (capacity: Capacity, offsets: List<Small>) {
   trees = offsets.first_items(8).map(offset => nested(100 + offset))
   check_items(capacity, trees, tree => if tree.json().count("[") <= 100 { tree } else { none })
