@@ -1,7 +1,7 @@
 # Notes
 
 ## Open questions about the spec
-None.
+- Is it acceptable that `save` panics if the user's own code does, such as a function that a `where` calls? Rule 13 needs each value to be read back, which runs that code, and a package can't catch a panic without a grant for tasks. We take rule 14 to cover only the package's code. Such a save would have made `restore` panic.
 
 ## Rules that must always hold
 1. In a uniform sample, no set of items is likelier than another of the same size.

@@ -163,7 +163,7 @@ fn main() {
 
 The checksum only catches accidents, so anyone can forge a possible sampler. That includes one whose count is already 2^63 - 1, which panics at the next offer like any other.
 
-**Which types can be saved.** Numbers, text, `data` records, variants, and lists, tuples and Maps of them need nothing from you. A record with private fields needs the line `T is Bytes`, and generic code can ask for `T: Owned + Copy + Savable`. A type that can't be copied, or that contains itself, can be sampled, but saving it doesn't compile. A `json.Tree` can be saved if it's nested at most 100 levels deep, and its JSON is under 1 GiB. If your line for Bytes skips a field, that field comes back as its default.
+**Which types can be saved.** Numbers, text, `data` records, variants, and lists, tuples and Maps of them need nothing from you, but see "Changing a saved record" before you release. If two names have the same hash, the build stops and says how to rename one. A record with private fields needs the line `T is Bytes`, and generic code can ask for `T: Owned + Copy + Savable`. A type that can't be copied, or that contains itself, can be sampled, but saving it doesn't compile. The exception is a `json.Tree`, which can be saved if it's nested at most 100 levels deep, and its JSON is under 1 GiB. If your line for Bytes skips a field, that field comes back as its default.
 
 **Mix-ups that go undetected.** A save doesn't name its types, so it's restored as any that its values fit:
 - An empty sample can be restored with any item type, and a sampler with no groups with any key type.
@@ -173,7 +173,7 @@ The checksum only catches accidents, so anyone can forge a possible sampler. Tha
 - Nothing shows that a unit or a meaning has changed. For that, upgrade your record (below).
 
 ## When saving is refused
-`save` reads each item and key back, and fails with a `CannotSave` in place of returning bytes that `restore` would refuse. That prints as a sentence too. You still have your sampler, and your last good save.
+`save` reads each item and key back, and fails with a `CannotSave` in place of returning bytes that `restore` would refuse. That prints as a sentence too. You still have your sampler, and your last good save. Reading runs any code of yours that checks a value, such as a function that a `where` calls, so that mustn't panic when a skipped field has its default.
 
 | Case | Why | It can be saved again |
 |-|-|-|
@@ -226,6 +226,8 @@ Request is Bytes { is_saved = true }
 | Rename `path` to `url` | Keep its saved name, with `Request is Bytes { is_saved = true; url as "path" }` | It keeps its value |
 | Drop `path` | Retire its name, with `Request is Bytes { is_saved = true; removed = ["path"] }` | Its value is lost |
 | Change a field's type, unit or default, add a required field, or narrow a `where` | Upgrade the record (below) | It's converted |
+
+After most of those, your earlier release can't read the new saves, which matters if you roll back.
 
 Stet can't notice two things. One is a unit or a meaning that changes while the field's name and type stay the same. The other is a change to a key that makes two saved keys equal, such as dropping the field that told them apart, after which `restore` refuses that save as `:wrong_types`.
 
@@ -306,13 +308,15 @@ These hold whatever the random numbers are. They don't cover the odds, which are
 - No change of capacity alters the counts, the groups or the order of the groups.
 
 **Saving and restoring**
+- The bytes that are written for an item or a key can be read back as its type. That holds because it's checked on every call. That `restore` accepts the whole save, and that saving is refused only when it has to be, are only tested.
+- Saving never panics, apart from running out of memory. That's proved for items and keys of one record, which has a condition and a skipped field. Other types are only tested.
 - A save that's cut short, added to or changed in any one byte is refused as damaged.
 - With Ints for items and keys, no bytes make `restore` panic or run forever, apart from running out of memory. Other types are only tested, and code of yours that checks or upgrades a value could still panic.
 - A sampler that `restore` accepts is within its capacity, and has counts that fit its items.
 - If this release saves a uniform or weighted sampler and then restores it, the copy has the original's capacity, counts and amount to skip. It can grow exactly when the original could.
 - The rest is only tested: that a good save is accepted, that its items, tickets and groups come back, and how an earlier release's saves are read. That includes refusing to grow a weighted sampler that an earlier release saved when it was full.
 
-The proofs are checked with Int or the demo's record as the item type, and mostly with a `random.Rng`. The sampling code never looks inside an item. Three rules are proved for Int alone: that a sampler holds nothing else, that skipping is the same as offering, and what a restored copy has.
+The proofs are checked with Int, the demo's record or the one in proved.stet as the item type, and mostly with a `random.Rng`. The sampling code never looks inside an item. Three rules are proved for Int alone: that a sampler holds nothing else, that skipping is the same as offering, and what a restored copy has.
 
 ## What's only tested
 - **The odds,** and so how long each gap between picks is. They're only as exact as F64 arithmetic and 52 random bits a draw.
@@ -322,7 +326,9 @@ The proofs are checked with Int or the demo's record as the item type, and mostl
 - **The bytes that a sampler takes:** they follow its size and not its capacity, in each group, and a full sampler doesn't grow, whatever is offered, skipped or merged. Tests count the bytes allocated, and a script runs streams of 20 million items under a memory limit. It also checks that a smaller capacity gives memory back.
 - **That restoring changes nothing.** Each sampler goes through generated steps beside one that's saved and restored before every step, with equal tickets and extreme weights and luck. Saves of versions 1 and 2 are kept, and have to go on being read.
 - **That a forged sampler is safe to use.** Tests change each byte of a save under a good checksum, and use whatever is accepted. They also try samplers at and beyond the limits on tickets and gaps, which were worked out by hand in core/limits.stet.
-- **The reason that a save is refused for,** unless it's one of those proved above.
+- **That a sample is either refused or restored.** Each sampler saves generated samples of deep trees, skipped fields and types whose reader refuses or merges values, beside a plain model of what should come back. `save` only borrows the sampler, so the compiler rules out its changing it.
+- **The reason that saving or restoring is refused for,** unless it's one of those proved above.
+- **Changing a saved record.** A script adds the package to a program of its own, records its types, and tries harmful changes, safe ones and this page's upgrade.
 - **A save's size, and the memory that restoring takes,** even when the bytes state huge sizes. A script saves and restores a million items under a memory limit, and another runs this page's programs.
 
 ## What's checked at run time

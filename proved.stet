@@ -53,8 +53,7 @@ pub fn restoring_is_safe(saved: [u8]) {
   { _ = Stratified<Int, Int>.restore(saved) } catch _ {}
 }
 
-// Unlike an Int, this can't always be read back, since b comes back as 0. Saving it below also has
-// the claims of `encode` proved for such a type.
+// Unlike an Int, this can't always be read back, since b comes back as 0.
 pub data Bounds { a: Int, b: Int = 0 } where a <= b
 pub Bounds is Bytes { skip b }
 

@@ -35,7 +35,8 @@ fn encode_item<T: Owned + Copy + Savable>(item: T) -> Encoded fails CannotSave {
   encoded
 }
 
-// Returns bytes that `restore` turns back into this sampler. They don't include your generator.
+// Returns bytes that `restore` turns back into this sampler, or fails if it couldn't. They don't
+// include your generator.
 pub fn Uniform.save<T: Owned + Copy + Savable>(self) -> List<u8> fails CannotSave {
   claim if succeeds { envelope.is_intact(result) }
 
@@ -71,7 +72,8 @@ type SavedWeighted { lottery: Lottery<Encoded>, gap: Gap }
   claim if @lottery.size() < @lottery.capacity { @gap is :closed }
   claim if @lottery.capacity == 0 { @gap is :endless }
 
-// Returns bytes that `restore` turns back into this sampler. They don't include your generator.
+// Returns bytes that `restore` turns back into this sampler, or fails if it couldn't. They don't
+// include your generator.
 pub fn Weighted.save<T: Owned + Copy + Savable>(self) -> List<u8> fails CannotSave {
   claim if succeeds { envelope.is_intact(result) }
 
@@ -109,7 +111,8 @@ fn SavedWeighted.is_possible(self) -> Bool {
   }
 }
 
-// Returns bytes that `restore` turns back into this sampler. They don't include your generator.
+// Returns bytes that `restore` turns back into this sampler, or fails if it couldn't. They don't
+// include your generator.
 pub fn Stratified.save<K: Key + Owned + Copy + Savable, T: Owned + Copy + Savable>(self) -> List<u8>
     fails CannotSave {
   claim if succeeds { envelope.is_intact(result) }
