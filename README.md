@@ -229,7 +229,7 @@ Request is Bytes { is_saved = true }
 
 After most of those, your earlier release can't read the new saves, which matters if you roll back.
 
-Stet can't notice two things. One is a unit or a meaning that changes while the field's name and type stay the same. The other is a change to a key that makes two saved keys equal, such as dropping the field that told them apart, after which `restore` refuses that save as `:wrong_types`.
+Stet can't notice everything (`stet doc SCHEMAS`). It misses a unit or a meaning that changes while the field's name and type stay the same. It also misses a change to a key that makes two saved keys equal, such as dropping the field that told them apart, after which `restore` refuses that save as `:wrong_types`.
 
 **If the build stops with "The code that reads or writes `Item` has changed".** `Item` is this package's wrapper around your type, so expect that after every change to your record, even a safe one. First fix any other `old-bytes` errors, which name your own types. Then run this, with your own main file:
 
