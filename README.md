@@ -68,7 +68,7 @@ fn sample_files(sizes: [F64], edit rng: random.Rng) -> Weighted<Text> {
 ```
 
 ## Merging
-`a.merge(b, edit rng)` makes `a` a sample of both streams, and it can then go on sampling. It fails with `CapacityMismatch` unless the capacities are equal, and otherwise with `CountOverflow` if a uniform sampler's count, or any group's, would pass 2^63 - 1. A refused merge changes nothing.
+`a.merge(b, edit rng)` makes `a` a sample of both streams, and it can then go on sampling. It fails with `CapacityMismatch` unless the capacities are equal, and otherwise with `CountOverflow` if a uniform sampler's count, or any group's, would pass 2^63 - 1. A refused merge changes nothing, and takes no random numbers.
 
 The streams must be separate, and the random numbers independent: each sampler's, and those that you pass to `merge` and use after it. **Using a seed's numbers twice gives a biased sample,** and `merge` doesn't detect that. Share one generator, or give each worker its own `random.stream(seed, worker_number)` and merge with a stream that no worker had. Don't merge with `random.new(seed)`, which is the same as stream 0.
 
