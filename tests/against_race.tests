@@ -2,7 +2,7 @@
 // numbers, and compares them after every step.
 import random
 import reservoir { CannotGrow, Stratified, Uniform, Weighted }
-import ./race { Race }
+import ./support/race { Race }
 
 // The counts are numbers of items. A leap skips the whole gap, and offers the item after it.
 type Step = offer(u8) | offer_all(u8) | skip_half | leap | merge(u8) | set_capacity(u8)

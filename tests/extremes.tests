@@ -3,27 +3,11 @@ import random
 import reservoir { CapacityMismatch, CountOverflow, Stratified, Uniform, Weighted }
 import sim
 import tasks
-import ./sources { Scripted }
-import ./uniform
-
-// Random numbers that give the shortest and longest gaps, and the lowest and highest tickets.
-pub table Luck | bits: u64 {
-  lowest       | 0
-  middling     | 0x8000_0000_0000_0000
-  highest      | 0xffff_ffff_ffff_ffff
-}
+import ./support/samplers { uniform_of }
+import ./support/sources { Luck, Scripted }
+import ./support/values { Extreme }
 
 type Lucks = List<Luck> where it.size > 0
-
-// A gap's unit changes near the weights that are very small and very large.
-pub table Extreme | weight: F64 {
-  smallest        | 5e-324
-  subnormal       | 3e-310
-  very_small      | 3e-151
-  ordinary        | 1.0
-  very_large      | 3e150
-  largest         | 1.7976931348623157e308
-}
 
 // A merge takes in a new sampler that has had two items of the weight.
 type Step = offer(Extreme) | skip(Extreme) | skip_all | merge(Extreme)
@@ -98,7 +82,7 @@ test "a uniform sampler counts 2^63 - 1 items, and panics at the next" {
 
 test "a uniform merge can reach a count of 2^63 - 1, and is refused past that" {
   var rng = random.new(1), sampler = nearly_at_the_end(1)
-  one_more = uniform.sampler_of(0, 0, 1, edit rng)
+  one_more = uniform_of(0, 0, 1, edit rng)
   sampler.merge(one_more, edit rng)
   sampler.merge(Uniform.new(0), edit rng)
   expect sampler.merge(one_more, edit rng) fails CountOverflow {
@@ -106,7 +90,7 @@ test "a uniform merge can reach a count of 2^63 - 1, and is refused past that" {
     other_seen: 1,
   }
 
-  larger = uniform.sampler_of(1, 0, 1, edit rng)
+  larger = uniform_of(1, 0, 1, edit rng)
   expect sampler.merge(larger, edit rng) fails CapacityMismatch { .. }
   expect sampler.seen == Int.max_value()
 }

@@ -2,11 +2,9 @@
 import random
 import reservoir { CannotGrow, Stratified, Uniform, Weighted }
 import sim
-import ./extremes { Luck }
-import ./forgery
-import ./saved_uniform
-import ./sources { Scripted }
-import ./weighted
+import ./support/forgery
+import ./support/samplers { save_of, weighted_of }
+import ./support/sources { Luck, Scripted }
 
 // Each of these uses a sampler in every way, and expects its later saves to be restored.
 fn use_uniform(take sampler: Uniform<Int>, edit source: Scripted) {
@@ -71,8 +69,8 @@ fn save_of_kind(kind: u8) -> List<u8> {
   var rng = random.new(1), by_group = Stratified<Int, Int>.new(2)
   for group in [0, 1, 0, 0] { by_group.offer(group, 7, edit rng) }
   match kind {
-    'U' => saved_uniform.save_of(2, [10, 20, 30])
-    'W' => weighted.sampler_of(2, 0, [1.0, 2.0, 3.0], edit rng).save()
+    'U' => save_of(2, [10, 20, 30])
+    'W' => weighted_of(2, 0, [1.0, 2.0, 3.0], edit rng).save()
     else => by_group.save()
   }
 }

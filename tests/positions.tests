@@ -2,7 +2,7 @@
 // of the odds only see the top few.
 import random
 import reservoir { Uniform }
-import ./uniform
+import ./support/samplers { uniform_by_skipping }
 
 const trials = 5000
 
@@ -17,8 +17,8 @@ fn unfair_bits(numbers: [Int], width: Int) -> List<Int> {
 
 // Samples the numbers below `length`. A second sampler has those from the cut on, and is merged in.
 fn sample_of(capacity: Size, cut: Int, length: Int, edit rng: random.Rng) -> List<Int> {
-  var sampler = uniform.by_skipping(capacity, 0, cut, edit rng)
-  sampler.merge(uniform.by_skipping(capacity, cut, length, edit rng), edit rng)
+  var sampler = uniform_by_skipping(capacity, 0, cut, edit rng)
+  sampler.merge(uniform_by_skipping(capacity, cut, length, edit rng), edit rng)
   sampler.items()
 }
 

@@ -3,13 +3,7 @@ import bytes { Bytes }
 import json
 import random
 import reservoir { CannotSave, Stratified, Uniform, Weighted }
-
-// Returns an empty list inside other lists, so that there are `depth` in all.
-pub fn nested(depth: Int) -> json.Tree {
-  var tree = json.Tree.list([])
-  for _ in 1..depth { tree = :list([tree]) }
-  tree
-}
+import ./support/values { nested }
 
 // Returns 999 texts, and then one nested list.
 fn bodies(depth: Int) -> List<json.Tree> {

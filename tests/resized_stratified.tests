@@ -1,7 +1,7 @@
 import random
 import reservoir { CannotGrow, Stratified }
-import ./odds
-import ./sources { Scripted }
+import ./support/odds
+import ./support/sources { Scripted }
 
 // Offers each number from `start` up to `end` to one group.
 fn offer_range(

@@ -1,10 +1,10 @@
 import bytes { Bytes }
 import random
 import reservoir { Stratified, Uniform }
-import ./forgery { TwoGroups }
 import ./saved_uniform
-
-data Respondent { id: Int, name: Text }
+import ./support/forgery { TwoGroups }
+import ./support/samplers { save_of }
+import ./support/values { Respondent }
 
 // Offers this many respondents from each region in turn, and saves the sampler.
 fn survey(capacity: Size, regions: [(Text, Int)], edit rng: random.Rng) -> List<u8> {
@@ -37,7 +37,7 @@ test "another kind, key type or item type is refused as that" {
   expect Stratified<Text, Int>.restore(saved) fails :wrong_types
   expect Uniform<Respondent>.restore(saved) fails :other_kind(:stratified)
 
-  uniform = saved_uniform.save_of(5, [10, 20, 30])
+  uniform = save_of(5, [10, 20, 30])
   expect Stratified<Text, Int>.restore(uniform) fails :other_kind(:uniform)
 }
 

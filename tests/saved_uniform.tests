@@ -1,14 +1,8 @@
 import bytes { Bytes }
 import random
 import reservoir { Savable, Uniform }
-import ./forgery
-import ./uniform
-
-pub fn save_of<T: Owned + Copy + Savable>(capacity: Size, items: [T]) -> List<u8> {
-  var rng = random.new(1), sampler = Uniform<T>.new(capacity)
-  sampler.offer_all(items, edit rng)
-  sampler.save()
-}
+import ./support/forgery
+import ./support/samplers { save_of, uniform_by_skipping, uniform_of }
 
 test "a part-full sampler is restored, and goes on filling" {
   var rng = random.new(1), original = Uniform<Int>.new(5)
@@ -38,15 +32,15 @@ test "a save's size follows its items, and not its capacity or its stream" {
   expect saved.size < 300 and Uniform<Int>.restore(saved).capacity() == 1_000_000_000
 
   var rng = random.new(1)
-  expect uniform.by_skipping(3, 0, Int.max_value(), edit rng).save().size < 300
+  expect uniform_by_skipping(3, 0, Int.max_value(), edit rng).save().size < 300
 }
 
 test "the largest count is restored, and can't be added to by a merge" {
   var rng = random.new(1), original = Uniform<Int>.new(0)
   original.skip(Int.max_value())
   var restored = Uniform<Int>.restore(original.save())
-  one_more = uniform.sampler_of(0, 0, 1, edit rng)
-  larger = uniform.sampler_of(1, 0, 1, edit rng)
+  one_more = uniform_of(0, 0, 1, edit rng)
+  larger = uniform_of(1, 0, 1, edit rng)
   restored.merge(Uniform.new(0), edit rng)
   expect restored.merge(one_more, edit rng) fails reservoir.CountOverflow { .. }
   expect restored.merge(larger, edit rng) fails reservoir.CapacityMismatch { .. }

@@ -1,15 +1,14 @@
 import random
 import reservoir { Uniform, Weighted }
-import ./forgery { drawn }
-import ./odds
-import ./saved_uniform
-import ./weighted
+import ./support/forgery { drawn }
+import ./support/odds
+import ./support/samplers { save_of, weighted_of }
 
 test "restored samplers merge and go on with the right odds, at any scale" {
   scale = each(1.0, 1e-300, 1e300)
   expect odds.fit(odds.of_draws([1.0, 3.0, 4.0], 1), (edit rng) => {
-    first = weighted.sampler_of(1, 0, [scale], edit rng).save()
-    second = weighted.sampler_of(1, 1, [3.0 * scale], edit rng).save()
+    first = weighted_of(1, 0, [scale], edit rng).save()
+    second = weighted_of(1, 1, [3.0 * scale], edit rng).save()
     var merged = Weighted<Int>.restore(first)
     merged.merge(Weighted<Int>.restore(second), edit rng)
     merged.offer(2, 4.0 * scale, edit rng)
@@ -32,17 +31,17 @@ test "a gap that's longer than the largest F64 is restored whole" {
 
 test "another kind or type is refused as that" {
   var rng = random.new(1)
-  saved = weighted.sampler_of(each(1, 1_000_000_000), 0, [1.0, 2.0], edit rng).save()
+  saved = weighted_of(each(1, 1_000_000_000), 0, [1.0, 2.0], edit rng).save()
   expect saved.size < 300
   expect Weighted<Text>.restore(saved) fails :wrong_types
   expect Uniform<Int>.restore(saved) fails :other_kind(:weighted)
-  expect Weighted<Int>.restore(saved_uniform.save_of(5, [10, 20, 30])) fails :other_kind(:uniform)
+  expect Weighted<Int>.restore(save_of(5, [10, 20, 30])) fails :other_kind(:uniform)
 }
 
 test "only a sampler that's full and has dropped nothing is saved as version 2" {
   (capacity, count, version) = each((2, 1, 1), (2, 2, 2), (2, 3, 1), (0, 0, 2), (0, 1, 1))
   var rng = random.new(1)
-  saved = weighted.sampler_of(capacity, 0, List.filled(count, 1.0), edit rng).save()
+  saved = weighted_of(capacity, 0, List.filled(count, 1.0), edit rng).save()
   version_at = 12
   expect saved[version_at] == version and Weighted<Int>.restore(saved).save() == saved
 }

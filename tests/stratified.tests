@@ -1,6 +1,6 @@
 import random
 import reservoir { CapacityMismatch, Source, Stratified }
-import ./odds
+import ./support/odds
 
 type Region = north | south | east
 

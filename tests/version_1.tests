@@ -4,6 +4,7 @@
 import codec
 import random
 import reservoir { CannotGrow, Stratified, Uniform, Weighted }
+import ./support/values { Respondent }
 
 pub fn from_base64(lines: [Str]) -> List<u8> {
   codec.from_base64(lines.join("")) else panic("these saves are in base64")
@@ -54,8 +55,6 @@ test "a full weighted sampler of huge weights" {
   sampler.set_capacity(1, edit rng)
   expect sampler.items() == ["c"]
 }
-
-data Respondent { id: Int, name: Text }
 
 test "a stratified sampler of records" {
   saved = from_base64([

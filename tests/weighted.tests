@@ -1,19 +1,8 @@
 import random
 import reservoir { BadSkip, BadWeight, Source, Weighted }
-import ./odds
-import ./sources { Script, Scripted }
-
-// Offers an item for each weight, numbered from `start`.
-pub fn sampler_of(
-  capacity: Size,
-  start: Int,
-  weights: [F64],
-  edit source: any Source,
-) -> Weighted<Int> {
-  var sampler = Weighted<Int>.new(capacity)
-  for at, weight in weights { sampler.offer(start + at, weight, edit source) }
-  sampler
-}
+import ./support/odds
+import ./support/samplers { weighted_by_skipping, weighted_of }
+import ./support/sources { Script, Scripted }
 
 const streams: List<List<F64>> = [
   [1.0, 2.0, 3.0, 4.0, 5.0],
@@ -26,7 +15,7 @@ test "the odds are those of drawing one by one" {
   weights = streams[each(0..streams.size)]
   capacity = each(1, 2, 3)
   expected = odds.of_draws(weights, capacity)
-  expect odds.fit(expected, (edit rng) => sampler_of(capacity, 0, weights, edit rng).items())
+  expect odds.fit(expected, (edit rng) => weighted_of(capacity, 0, weights, edit rng).items())
 }
 
 test "the odds are the same from the smallest weights to the largest" {
@@ -35,7 +24,7 @@ test "the odds are the same from the smallest weights to the largest" {
   scaled = weights.map(weight => weight.ldexp(exponent))
   expect odds.fit(
     odds.of_draws(weights, 2),
-    (edit rng) => sampler_of(2, 0, scaled, edit rng).items(),
+    (edit rng) => weighted_of(2, 0, scaled, edit rng).items(),
   )
 }
 
@@ -49,7 +38,7 @@ test "tiny weights share fairly the room that a huge one leaves" {
     if item != huge_at { expected[[huge_at, item]] = weight / 6e-300 }
   }
 
-  expect odds.fit(expected, (edit rng) => sampler_of(2, 0, weights, edit rng).items())
+  expect odds.fit(expected, (edit rng) => weighted_of(2, 0, weights, edit rng).items())
 }
 
 test "any floats and random numbers give a sound sample" (weights: List<F64>, numbers: Script) {
@@ -78,58 +67,36 @@ test "a bad weight is refused, and leaves no trace" (seed: Int) {
     sampler.offer(item, weight, edit rng)
   }
 
-  expect sampler.items() == sampler_of(2, 0, streams[0], edit undisturbed_rng).items()
+  expect sampler.items() == weighted_of(2, 0, streams[0], edit undisturbed_rng).items()
 }
 
 test "an item that weighs 0 or -0 is never picked" {
   var rng = random.new(1)
-  expect sampler_of(5, 0, [0.0, -0.0, 5e-324], edit rng).items() == [2]
+  expect weighted_of(5, 0, [0.0, -0.0, 5e-324], edit rng).items() == [2]
 }
 
 expect "{BadWeight { weight: -2.5 }}"
   == "a weight must be finite and not negative, but this one is -2.5"
-
-// Does the same as sampler_of, but adds up the weights between picks, and skips them at once.
-pub fn by_skipping(
-  capacity: Size,
-  start: Int,
-  weights: [F64],
-  edit source: any Source,
-) -> Weighted<Int> {
-  var sampler = Weighted<Int>.new(capacity), passed = 0.0
-  for at, weight in weights {
-    if passed + weight <= sampler.weight_to_skip() {
-      passed += weight
-    } else {
-      sampler.skip(passed)
-      sampler.offer(start + at, weight, edit source)
-      passed = 0.0
-    }
-  }
-
-  sampler.skip(passed)
-  sampler
-}
 
 test "skipping gives the very sample that offering does" (sizes: List<u8>, seed: Int) {
   capacity = each(0, 1, 4)
   exponent = each(-1074, 0, 1016)
   weights = sizes.map(size => F64(size).ldexp(exponent))
   var offering_rng = random.new(seed), skipping_rng = random.new(seed)
-  offered = sampler_of(capacity, 0, weights, edit offering_rng)
-  expect by_skipping(capacity, 0, weights, edit skipping_rng).items() == offered.items()
+  offered = weighted_of(capacity, 0, weights, edit offering_rng)
+  expect weighted_by_skipping(capacity, 0, weights, edit skipping_rng).items() == offered.items()
 }
 
 test "over a long stream that's mostly skipped, each kind of item is drawn by its weight" {
   weights = List.filled_by(100, item => 0.1 * F64(1 + item % 4))
   expect odds.fit(odds.of_draws([1.0, 2.0, 3.0, 4.0], 1), (edit rng) => {
-    [by_skipping(3, 0, weights, edit rng).items()[0] % 4]
+    [weighted_by_skipping(3, 0, weights, edit rng).items()[0] % 4]
   })
 }
 
 test "a bad skip is refused, and changes nothing" {
   var rng = random.new(1)
-  var sampler = sampler_of(2, 0, streams[0], edit rng)
+  var sampler = weighted_of(2, 0, streams[0], edit rng)
   gap = sampler.weight_to_skip()
   expect sampler.skip(gap.nextafter(F64.infinity())) fails BadSkip.past_next_pick
   expect sampler.skip(each(-1.0, F64.nan(), F64.infinity())) fails BadWeight { .. }
@@ -138,7 +105,7 @@ test "a bad skip is refused, and changes nothing" {
 
 test "after the whole gap is skipped, even the smallest weight is picked" {
   var rng = random.new(1)
-  var sampler = sampler_of(1, 0, [each(1e-300, 1.0, 1e300)], edit rng)
+  var sampler = weighted_of(1, 0, [each(1e-300, 1.0, 1e300)], edit rng)
   sampler.skip(sampler.weight_to_skip())
   expect sampler.offer(1, 5e-324, edit rng)
   expect sampler.items() == [1] and sampler.weight_to_skip() > 0.0

@@ -12,3 +12,10 @@ pub Scripted is Source {
     @numbers[(@calls - 1) % @numbers.size]
   }
 }
+
+// Random numbers that give the shortest and longest gaps, and the lowest and highest tickets.
+pub table Luck | bits: u64 {
+  lowest       | 0
+  middling     | 0x8000_0000_0000_0000
+  highest      | 0xffff_ffff_ffff_ffff
+}

@@ -1,0 +1,24 @@
+// Items, keys and weights that several tests offer.
+import json
+
+pub data Respondent { id: Int, name: Text }
+
+// An item that can't be copied.
+pub unique type Voucher { pub number: Int }
+
+// Returns an empty list inside other lists, so that there are `depth` in all.
+pub fn nested(depth: Int) -> json.Tree {
+  var tree = json.Tree.list([])
+  for _ in 1..depth { tree = :list([tree]) }
+  tree
+}
+
+// A gap's unit changes near the weights that are very small and very large.
+pub table Extreme | weight: F64 {
+  smallest        | 5e-324
+  subnormal       | 3e-310
+  very_small      | 3e-151
+  ordinary        | 1.0
+  very_large      | 3e150
+  largest         | 1.7976931348623157e308
+}
