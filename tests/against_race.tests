@@ -1,5 +1,5 @@
-// Takes the same steps with each sampler and with the plain one in race.tests, on the same random
-// numbers, and compares them after every step.
+// Takes the same steps with each sampler and with the plain one in support/race.tests, on the same
+// random numbers, and compares them after every step.
 import random
 import reservoir { CannotGrow, Stratified, Uniform, Weighted }
 import ./support/race { Race }

@@ -1,3 +1,4 @@
+// Merging uniform and weighted samplers. How groups are merged is in stratified.tests.
 import parallel
 import random
 import reservoir { CapacityMismatch, Stratified, Uniform, Weighted }

@@ -1,3 +1,4 @@
+// Changing a stratified sampler's capacity.
 import random
 import reservoir { CannotGrow, Stratified }
 import ./support/odds

@@ -1,3 +1,4 @@
+// Changing a uniform sampler's capacity.
 import random
 import reservoir { CannotGrow, CapacityMismatch, Uniform }
 import ./support/odds

@@ -1,3 +1,4 @@
+// Changing a weighted sampler's capacity.
 import random
 import reservoir { CannotGrow, CapacityMismatch, Weighted }
 import ./support/odds

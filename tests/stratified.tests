@@ -1,3 +1,4 @@
+// Offering and merging, in a stratified sampler.
 import random
 import reservoir { CapacityMismatch, Source, Stratified }
 import ./support/odds

@@ -1,3 +1,4 @@
+// Offering and skipping, in a uniform sampler.
 import random
 import reservoir { BadSkip, Source, Uniform }
 import ./support/odds

@@ -1,3 +1,4 @@
+// Offering and skipping, in a weighted sampler.
 import random
 import reservoir { BadSkip, BadWeight, Source, Weighted }
 import ./support/odds

@@ -38,6 +38,9 @@ pub fn uniform(capacity: Int, tickets: [F64], seen: Int, next_pick: Int) -> Unif
 
 pub fn UniformFields.save(self) -> List<u8> { seal('U', bytes.encode(self)) }
 
+// The unit of a gap that's too long for a plain F64.
+pub const large_unit = 1.0.ldexp(500)
+
 pub fn drawn(length: F64, unit: F64 = 1.0) -> Gap { :drawn(Scaled { length, unit }) }
 
 pub fn weighted(capacity: Int, tickets: [F64], gap: Gap) -> WeightedFields {

@@ -1,6 +1,7 @@
 // Samplers and saves that are already filled, for tests to start from.
 import random
-import reservoir { Savable, Source, Uniform, Weighted }
+import reservoir { Savable, Source, Stratified, Uniform, Weighted }
+import ./values { Respondent }
 
 // Offers each number from `start` up to `end`.
 pub fn uniform_of(capacity: Size, start: Int, end: Int, edit source: any Source) -> Uniform<Int> {
@@ -62,5 +63,17 @@ pub fn weighted_by_skipping(
 pub fn save_of<T: Owned + Copy + Savable>(capacity: Size, items: [T]) -> List<u8> {
   var rng = random.new(1), sampler = Uniform<T>.new(capacity)
   sampler.offer_all(items, edit rng)
+  sampler.save()
+}
+
+// Offers this many respondents from each region in turn, and saves the sampler.
+pub fn survey(capacity: Size, regions: [(Text, Int)], edit rng: random.Rng) -> List<u8> {
+  var sampler = Stratified<Text, Respondent>.new(capacity)
+  for (region, count) in regions {
+    for id in 0..count {
+      sampler.offer(region, Respondent { id, name: region }, edit rng)
+    }
+  }
+
   sampler.save()
 }

@@ -5,7 +5,7 @@ import bytes { Bytes }
 import json
 import random
 import reservoir { CannotSave, Savable, Stratified, Uniform, Weighted }
-import ./support/values { nested }
+import ../support/values { nested }
 
 type Small = Int where -2 <= it <= 2
 type Capacity = Int where 0 <= it <= 3

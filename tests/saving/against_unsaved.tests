@@ -1,8 +1,8 @@
 // Takes the same steps with two samplers, on the same random numbers. One is saved and restored
 // before every step, and the other never is.
 import reservoir { CannotGrow, Stratified, Uniform, Weighted }
-import ./support/sources { Luck, Scripted }
-import ./support/values { Extreme }
+import ../support/sources { Luck, Scripted }
+import ../support/values { Extreme }
 
 // The numbers repeat, so many tickets are equal, and the heap's order decides which one is dropped.
 type Number = lucky(Luck) | other(u64)

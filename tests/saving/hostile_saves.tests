@@ -2,9 +2,9 @@
 import random
 import reservoir { CannotGrow, Stratified, Uniform, Weighted }
 import sim
-import ./support/forgery
-import ./support/samplers { save_of, weighted_of }
-import ./support/sources { Luck, Scripted }
+import ../support/forgery
+import ../support/samplers { save_of, weighted_of }
+import ../support/sources { Luck, Scripted }
 
 // Each of these uses a sampler in every way, and expects its later saves to be restored.
 fn use_uniform(take sampler: Uniform<Int>, edit source: Scripted) {
@@ -107,7 +107,7 @@ test "a uniform sampler that's forged at the limits stays within them" {
 
 test "a weighted sampler that's forged at the limits stays within them" {
   (ticket, length) = each((1080.0, 0.0), (-1080.5, 0.0), (-1133.0, 0.0), (-1187.0, 1.0.ldexp(579)))
-  gap = forgery.drawn(length, unit: 1.0.ldexp(500))
+  gap = forgery.drawn(length, unit: forgery.large_unit)
   var source = any_luck()
   fields = each(
     forgery.weighted(1, [ticket], gap),

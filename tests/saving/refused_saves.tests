@@ -3,7 +3,7 @@ import bytes { Bytes }
 import json
 import random
 import reservoir { CannotSave, Stratified, Uniform, Weighted }
-import ./support/values { nested }
+import ../support/values { nested }
 
 // Returns 999 texts, and then one nested list.
 fn bodies(depth: Int) -> List<json.Tree> {
