@@ -80,10 +80,11 @@ test "a uniform sampler counts 2^63 - 1 items, and panics at the next" {
   expect count_after(addition, room: 0) is none
 }
 
-test "a uniform merge can reach a count of 2^63 - 1, and is refused past that" {
+test "a uniform merge can reach a count of 2^63 - 1, and is refused past that, restored or not" {
   var rng = random.new(1), sampler = nearly_at_the_end(1)
   one_more = uniform_of(0, 0, 1, edit rng)
   sampler.merge(one_more, edit rng)
+  if each(false, true) { sampler = Uniform<Int>.restore(sampler.save()) }
   sampler.merge(Uniform.new(0), edit rng)
   expect sampler.merge(one_more, edit rng) fails CountOverflow {
     seen: 0x7fff_ffff_ffff_ffff,

@@ -3,7 +3,7 @@ import random
 import reservoir { Stratified, Uniform, Weighted }
 import ../support/forgery { drawn, large_unit }
 import ../support/odds
-import ../support/samplers { save_of, survey, uniform_by_skipping, uniform_of, weighted_of }
+import ../support/samplers { save_of, survey, uniform_by_skipping, weighted_of }
 import ../support/values { Respondent }
 
 test "a part-full sampler is restored, and goes on filling" {
@@ -35,18 +35,6 @@ test "a save's size follows its items, and not its capacity or its stream" {
 
   var rng = random.new(1)
   expect uniform_by_skipping(3, 0, Int.max_value(), edit rng).save().size < 300
-}
-
-test "the largest count is restored, and can't be added to by a merge" {
-  var rng = random.new(1), original = Uniform<Int>.new(0)
-  original.skip(Int.max_value())
-  var restored = Uniform<Int>.restore(original.save())
-  one_more = uniform_of(0, 0, 1, edit rng)
-  larger = uniform_of(1, 0, 1, edit rng)
-  restored.merge(Uniform.new(0), edit rng)
-  expect restored.merge(one_more, edit rng) fails reservoir.CountOverflow { .. }
-  expect restored.merge(larger, edit rng) fails reservoir.CapacityMismatch { .. }
-  expect restored.seen == Int.max_value()
 }
 
 test "restored weighted samplers merge and go on with the right odds, at any scale" {
