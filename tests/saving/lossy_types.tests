@@ -1,11 +1,10 @@
 // Saves generated samples of types that don't always read back as they were written. A plain model
 // says what each value comes back as, or none if it can't. A save has to be refused exactly when
 // the model can't restore the sample, and otherwise has to restore what the model says.
-import bytes { Bytes }
 import json
 import random
 import reservoir { CannotSave, Savable, Stratified, Uniform, Weighted }
-import ../support/values { nested }
+import ../support/values { Bounds, nested }
 
 type Small = Int where -2 <= it <= 2
 type Capacity = Int where 0 <= it <= 3
@@ -65,20 +64,25 @@ fn check_keys<K: Key + Owned + Copy + Savable>(keys: [K], back: fn(K) -> K?) {
   }
 }
 
-data Range { low: Small, high: Small = 1 } where low <= high
-Range is Bytes { skip high }
+// Generated Bounds would be far apart. These make ones from -3 to 1, which often come back equal,
+// and seldom can't come back.
+type Ends = (Small, Small) where it.0 <= it.1
 
-fn range_back(range: Range) -> Range? {
-  if range.low <= 1 { Range { low: range.low } } else { none }
+fn bounds_of(list: [Ends]) -> List<Bounds> {
+  list.map(ends => Bounds { a: ends.0 - 1, b: ends.1 - 1 })
 }
 
-test "a condition may need a skipped field" (capacity: Capacity, ranges: List<Range>) {
-  check_items(capacity, ranges, range_back)
-  check_keys(ranges, range_back)
+fn bounds_back(bounds: Bounds) -> Bounds? {
+  if bounds.a <= 0 { Bounds { a: bounds.a } } else { none }
 }
 
-test "so may one that's inside an item" (capacity: Capacity, lists: List<List<Range>>) {
-  check_items(capacity, lists, list => all_back(list, range_back))
+test "a condition may need a skipped field" (capacity: Capacity, ends: List<Ends>) {
+  check_items(capacity, bounds_of(ends), bounds_back)
+  check_keys(bounds_of(ends), bounds_back)
+}
+
+test "so may one that's inside an item" (capacity: Capacity, lists: List<List<Ends>>) {
+  check_items(capacity, lists.map(list => bounds_of(list)), list => all_back(list, bounds_back))
 }
 
 // It can be written with any number, but only read with one from 0 up.
@@ -114,9 +118,9 @@ test "keys that are written differently may come back equal" (distances: List<Di
 }
 
 // Stet wouldn't write these two types by themselves, but earlier releases of this package did.
-test "a Set's items may come back equal" (capacity: Capacity, lists: List<List<Range>>) {
-  check_items(capacity, lists.map(list => Set.of(list.first_items(2))), set => {
-    restored = Set.of(try all_back(set.keys(), range_back))
+test "a Set's items may come back equal" (capacity: Capacity, lists: List<List<Ends>>) {
+  check_items(capacity, lists.map(list => Set.of(bounds_of(list.first_items(2)))), set => {
+    restored = Set.of(try all_back(set.keys(), bounds_back))
     if restored.size == set.size { restored } else { none }
   })
 }

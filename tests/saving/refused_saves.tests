@@ -3,7 +3,7 @@ import bytes { Bytes }
 import json
 import random
 import reservoir { CannotSave, Stratified, Uniform, Weighted }
-import ../support/values { nested }
+import ../support/values { Bounds, nested }
 
 // Returns 999 texts, and then one nested list.
 fn bodies(depth: Int) -> List<json.Tree> {
@@ -54,10 +54,6 @@ test "a stratified sample is restored or refused, however deep its second group'
   expect sampler.items() == items
   expect sampler.groups.map((_, group) => (group.size(), group.seen)) == [(500, 500), (500, 500)]
 }
-
-// When it's restored, b is 0, so a can't be above that.
-data Bounds { a: Int, b: Int = 0 } where a <= b
-Bounds is Bytes { skip b }
 
 test "an item that needs its skipped field is refused, until it leaves the sample" {
   var rng = random.new(1), sampler = Uniform<Bounds>.new(2)

@@ -1,10 +1,15 @@
 // Items, keys and weights that several tests offer.
 import json
+import ../../proved
 
 pub data Respondent { id: Int, name: Text }
 
 // An item that can't be copied.
 pub unique type Voucher { pub number: Int }
+
+// A record whose a is at most its b. b isn't saved, and comes back as 0, so one whose a is above 0
+// can't be restored.
+pub type Bounds = proved.Bounds
 
 // Returns an empty list inside other lists, so that there are `depth` in all.
 pub fn nested(depth: Int) -> json.Tree {
