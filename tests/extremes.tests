@@ -49,6 +49,12 @@ test "no luck breaks a uniform sampler that skips as far as it can" (lucks: Luck
   }
 }
 
+test "a capacity under 0 or over 2^56 panics in the caller" {
+  capacity = each(-1, (1 << 56) + 1, Int.max_value())
+  sim.allow_panics(1)
+  expect tasks.isolated(() => Uniform<Int>.new(capacity).size()) fails tasks.StopReport { .. }
+}
+
 // Returns a sampler that has room in its count for just this many more items.
 fn nearly_at_the_end(room: Int) -> Uniform<Int> {
   var sampler = Uniform<Int>.new(0)

@@ -63,6 +63,16 @@ test "types that are written alike can be mixed up" {
   expect Uniform<Map<Text, Text>>.restore(pair).items()[0]["a"] == "b"
 }
 
+test "a sampler with no groups is restored with any types, and goes on" {
+  var rng = random.new(1)
+  var sampler = Stratified<Int, Int>.restore(Stratified<Text, Text>.new(3).save())
+  expect sampler.capacity_per_group() == 3 and sampler.groups.is_empty()
+
+  sampler.set_capacity(5, edit rng)
+  for item in 0..6 { sampler.offer(0, item, edit rng) }
+  expect sampler.seen(0) == 6 and sampler.items()[0].size == 5
+}
+
 data PriceV1 is Bytes { amount: u32 }
 data Price { amount: Int }
 
@@ -86,4 +96,20 @@ test "keys that are only equal as the type asked for aren't damage" {
   expect Stratified<Town, Int>.restore(sampler.save()).seen(Town { town: 1 }) == 1
   sampler.offer(Address { town: 1, street: 2 }, 0, edit rng)
   expect Stratified<Town, Int>.restore(sampler.save()) fails :wrong_types
+}
+
+data RegionV1 is Bytes { name: Text }
+data Region { name: Text }
+
+Region is Bytes {
+  version = 2
+  fn upgrade(take old: RegionV1) -> Region { Region { name: old.name.lower_ascii() } }
+}
+
+test "a key is upgraded, unless that makes it equal to another" {
+  var rng = random.new(1), sampler = Stratified<RegionV1, Int>.new(1)
+  sampler.offer(RegionV1 { name: "North" }, 0, edit rng)
+  expect Stratified<Region, Int>.restore(sampler.save()).groups.keys() == [Region { name: "north" }]
+  sampler.offer(RegionV1 { name: "north" }, 0, edit rng)
+  expect Stratified<Region, Int>.restore(sampler.save()) fails :wrong_types
 }

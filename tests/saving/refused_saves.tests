@@ -79,6 +79,38 @@ test "a key that needs its skipped field is refused" {
   expect sampler.items()[Bounds { a: 1, b: 2 }] == [7]
 }
 
+// `good` and `twin` come back equal, and `bad` doesn't come back.
+const bad = Bounds { a: 1, b: 2 }
+const good = Bounds { a: -1, b: 2 }
+const twin = Bounds { a: -1, b: 3 }
+
+// Offers each item under its key, and saves the sampler.
+fn save_groups(offers: [(Bounds, Bounds)]) -> List<u8> {
+  var rng = random.new(1), sampler = Stratified<Bounds, Bounds>.new(2)
+  for (key, item) in offers { sampler.offer(key, item, edit rng) }
+  sampler.save()
+}
+
+test "the reason is the first that's found, group by group, with each key before its items" {
+  expect save_groups([(good, bad), (bad, good)]) fails :unreadable_item
+  expect save_groups([(bad, good), (good, bad)]) fails :unreadable_key
+  expect save_groups([(bad, bad)]) fails :unreadable_key
+  expect save_groups([(good, good), (twin, bad)]) fails :equal_keys
+}
+
+test "a bad item only stops a save once it's in the sample, and the sampler can still grow" {
+  var rng = random.new(1), sampler = Weighted<Bounds>.new(1), other = Weighted<Bounds>.new(1)
+  sampler.offer(bad, 0.0, edit rng)
+  sampler = Weighted<Bounds>.restore(sampler.save())
+  expect sampler.items() == []
+
+  other.offer(bad, 1.0, edit rng)
+  sampler.merge(other, edit rng)
+  expect sampler.save() fails :unreadable_item
+  sampler.set_capacity(2, edit rng)
+  expect sampler.capacity() == 2 and sampler.items() == [bad]
+}
+
 test "a stranger's body can always be saved as bytes, as text or as raw JSON" {
   body = "[".repeat(10_000) + "]".repeat(10_000)
   raw = json.RawJson.read_json(body) else panic("raw JSON can have any depth")

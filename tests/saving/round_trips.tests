@@ -1,4 +1,5 @@
 // A sampler that's restored from a good save is the one that was saved, and can go on sampling.
+import bytes { Bytes }
 import random
 import reservoir { Stratified, Uniform, Weighted }
 import ../support/forgery { drawn, large_unit }
@@ -37,6 +38,23 @@ test "a save's size follows its items, and not its capacity or its stream" {
   expect uniform_by_skipping(3, 0, Int.max_value(), edit rng).save().size < 300
 }
 
+test "each sampler is restored with the largest capacity" {
+  largest = 1 << 56
+  var rng = random.new(1)
+  var by_count = Uniform<Int>.new(largest), by_weight = Weighted<Int>.new(largest)
+  var by_group = Stratified<Int, Int>.new(largest)
+  by_count.offer(7, edit rng)
+  by_weight.offer(7, 1.0, edit rng)
+  by_group.offer(0, 7, edit rng)
+
+  by_count = Uniform<Int>.restore(by_count.save())
+  by_weight = Weighted<Int>.restore(by_weight.save())
+  by_group = Stratified<Int, Int>.restore(by_group.save())
+  expect by_count.capacity() == largest and by_count.items() == [7]
+  expect by_weight.capacity() == largest and by_weight.items() == [7]
+  expect by_group.capacity_per_group() == largest and by_group.items() == Map.of_pairs([(0, [7])])
+}
+
 test "restored weighted samplers merge and go on with the right odds, at any scale" {
   scale = each(1.0, 1e-300, 1e300)
   expect odds.fit(odds.of_draws([1.0, 3.0, 4.0], 1), (edit rng) => {
@@ -71,4 +89,16 @@ test "restored stratified samplers merge, with their groups in order" {
   expect merged.groups.keys() == ["north", "islands", "south"]
   expect merged.groups.map((_, group) => (group.seen, group.size())) == [(9, 2), (1, 1), (3, 2)]
   expect merged.items().all((region, items) => items.all(item => item.name == region))
+}
+
+// The names of these cases have the same hash, so one of them is stored under another.
+type Country = gh | ne
+Country is Bytes { ne as "niger" }
+
+test "keys whose names clash are restored once one is renamed" {
+  var rng = random.new(1), sampler = Stratified<Country, Int>.new(1)
+  sampler.offer(:ne, 1, edit rng)
+  sampler.offer(:gh, 2, edit rng)
+  restored = Stratified<Country, Int>.restore(sampler.save())
+  expect restored.items().map((key, items) => (key, items)) == [(:ne, [1]), (:gh, [2])]
 }
