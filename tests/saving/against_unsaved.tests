@@ -1,6 +1,7 @@
 // Takes the same steps with two samplers, on the same random numbers. One is saved and restored
 // before every step, and the other never is.
-import reservoir { CannotGrow, Stratified, Uniform, Weighted }
+import reservoir { Kind }
+import ../support/any_sampler { AnySampler, Offer }
 import ../support/sources { Luck, Scripted }
 import ../support/values { Extreme }
 
@@ -18,122 +19,80 @@ fn source_of(numbers: Numbers) -> Scripted {
 }
 
 // A leap skips the whole gap, and offers the item after it. A merge is with a new sampler of one
-// item, in either direction. A resize is to a capacity under 8.
-type Step = offer | skip_half | leap | merge | merge_into | resize(u8)
+// item, in either direction. A new capacity is under 8.
+type Step = offer | skip_half | leap | merge | merge_into | set_capacity(u8)
 
-// Each of these takes a step, and returns whether its item was picked or its capacity was allowed.
-fn step_uniform(edit sampler: Uniform<Int>, step: Step, item: Int, edit source: Scripted) -> Bool {
-  if step is :resize(number) {
-    sampler.set_capacity(number % 8, edit source) catch CannotGrow(_) { return false }
-    return true
+// Returns whether the step's item was picked, or its capacity was allowed.
+fn take_step(edit sampler: AnySampler, step: Step, offer: Offer, edit source: Scripted) -> Bool {
+  match step {
+    :offer => can_count_more(sampler) and sampler.offer(offer, edit source)
+    :skip_half => {
+      sampler.skip_gap(divided_by: 2)
+      false
+    }
+    :leap => {
+      sampler.skip_gap()
+      can_count_more(sampler) and sampler.offer(offer, edit source)
+    }
+    :merge | :merge_into => {
+      if not can_count_more(sampler) { return false }
+      var other = sampler.emptied()
+      was_picked = other.offer(offer, edit source)
+      if step is :merge_into { swap(edit sampler, edit other) }
+      sampler.merge(other, edit source)
+      was_picked
+    }
+    :set_capacity(number) => sampler.set_capacity(number % 8, edit source)
   }
-
-  if step is :skip_half { sampler.skip(sampler.items_to_skip() / 2) }
-  if step is :leap { sampler.skip(sampler.items_to_skip()) }
-  if step is :skip_half or sampler.seen == Int.max_value() { return false }
-  if step is :offer | :leap { return sampler.offer(item, edit source) }
-
-  var other = Uniform<Int>.new(sampler.capacity())
-  was_picked = other.offer(item, edit source)
-  if step is :merge_into { swap(edit sampler, edit other) }
-  sampler.merge(other, edit source)
-  was_picked
 }
 
-fn step_weighted(
-  edit sampler: Weighted<Int>,
-  step: Step,
-  item: Int,
-  weight: F64,
-  edit source: Scripted,
-) -> Bool {
-  if step is :resize(number) {
-    sampler.set_capacity(number % 8, edit source) catch CannotGrow(_) { return false }
-    return true
-  }
-
-  if step is :skip_half { sampler.skip(sampler.weight_to_skip() / 2.0) }
-  if step is :leap { sampler.skip(sampler.weight_to_skip()) }
-  if step is :skip_half { return false }
-  if step is :offer | :leap { return sampler.offer(item, weight, edit source) }
-
-  var other = Weighted<Int>.new(sampler.capacity())
-  was_picked = other.offer(item, weight, edit source)
-  if step is :merge_into { swap(edit sampler, edit other) }
-  sampler.merge(other, edit source)
-  was_picked
+// A leap can take a uniform sampler to the end of its count.
+fn can_count_more(sampler: AnySampler) -> Bool {
+  if sampler is :uniform(uniform) { uniform.seen < Int.max_value() } else { true }
 }
 
-type Group = a | b | c
-
-// It can't skip, so it offers instead.
-fn step_stratified(
-  edit sampler: Stratified<Group, Int>,
-  step: Step,
-  group: Group,
-  item: Int,
-  edit source: Scripted,
-) -> Bool {
-  if step is :resize(number) {
-    sampler.set_capacity(number % 8, edit source) catch CannotGrow(_) { return false }
-    return true
+// Each step's item is its position.
+fn compare(kind: Kind, steps: [(Step, Offer)], numbers: Numbers) {
+  var steady = AnySampler.new(kind, each(0, 1, 2, 7)), steady_source = source_of(numbers)
+  var sampler = copy steady, source = source_of(numbers)
+  for item, (step, details) in steps {
+    offer = Offer { ..details, item }
+    sampler = sampler.restored()
+    expect take_step(edit sampler, step, offer, edit source)
+      == take_step(edit steady, step, offer, edit steady_source)
+    expect sampler.view() == steady.view()
+    expect sampler.save() == steady.save() and source.calls == steady_source.calls
   }
-
-  if step is :offer | :skip_half | :leap { return sampler.offer(group, item, edit source) }
-
-  var other = Stratified<Group, Int>.new(sampler.capacity_per_group())
-  was_picked = other.offer(group, item, edit source)
-  if step is :merge_into { swap(edit sampler, edit other) }
-  sampler.merge(other, edit source)
-  was_picked
 }
 
 test "restoring never changes a uniform sampler" (steps: List<Step>, numbers: Numbers) {
-  var steady = Uniform<Int>.new(each(0, 1, 2, 7)), steady_source = source_of(numbers)
-  var sampler = copy steady, source = source_of(numbers)
-  for item, step in steps {
-    sampler = Uniform<Int>.restore(sampler.save())
-    expect step_uniform(edit sampler, step, item, edit source)
-      == step_uniform(edit steady, step, item, edit steady_source)
-    expect sampler.items() == steady.items() and sampler.seen == steady.seen
-    expect sampler.items_to_skip() == steady.items_to_skip()
-    expect sampler.save() == steady.save() and source.calls == steady_source.calls
-  }
+  compare(:uniform, steps.map(step => (step, Offer {})), numbers)
 }
 
 test "restoring never changes a weighted sampler" (steps: List<(Step, Extreme)>, numbers: Numbers) {
-  var steady = Weighted<Int>.new(each(0, 1, 2, 7)), steady_source = source_of(numbers)
-  var sampler = copy steady, source = source_of(numbers)
-  for item, (step, extreme) in steps {
-    sampler = Weighted<Int>.restore(sampler.save())
-    expect step_weighted(edit sampler, step, item, extreme.weight, edit source)
-      == step_weighted(edit steady, step, item, extreme.weight, edit steady_source)
-    expect sampler.items() == steady.items() and sampler.weight_to_skip() == steady.weight_to_skip()
-    expect sampler.save() == steady.save() and source.calls == steady_source.calls
-  }
+  offers = steps.map(((step, extreme)) => (step, Offer { weight: extreme.weight }))
+  compare(:weighted, offers, numbers)
 }
 
+type Group = Int where 0 <= it <= 2
+
 test "restoring never changes a stratified sampler" (steps: List<(Step, Group)>, numbers: Numbers) {
-  var steady = Stratified<Group, Int>.new(each(0, 1, 2, 7)), steady_source = source_of(numbers)
-  var sampler = copy steady, source = source_of(numbers)
-  for item, (step, group) in steps {
-    sampler = Stratified<Group, Int>.restore(sampler.save())
-    expect step_stratified(edit sampler, step, group, item, edit source)
-      == step_stratified(edit steady, step, group, item, edit steady_source)
-    expect sampler.items() == steady.items() and sampler.groups.keys() == steady.groups.keys()
-    expect sampler.seen(group) == steady.seen(group)
-    expect sampler.save() == steady.save() and source.calls == steady_source.calls
-  }
+  // It can't skip, so it offers instead.
+  offers = steps.map(((step, group)) => {
+    (if step is :skip_half { Step.offer } else { step }, Offer { group })
+  })
+
+  compare(:stratified, offers, numbers)
 }
 
 test "items whose tickets are all equal keep their order, and are dropped in the same one" {
-  var source = Scripted { numbers: [1 << 63] }, steady = Uniform<Int>.new(each(1..20))
+  var source = Scripted { numbers: [1 << 63] }, steady = AnySampler.new(:uniform, each(1..20))
   for item in 0..40 {
-    var sampler = Uniform<Int>.restore(steady.save())
-    expect sampler.items() == steady.items()
-    expect step_uniform(edit sampler, :leap, item, edit source)
-    expect step_uniform(edit steady, :leap, item, edit source)
-    expect sampler.items() == steady.items()
+    var sampler = steady.restored()
+    expect sampler.view() == steady.view()
+    expect take_step(edit sampler, :leap, Offer { item }, edit source)
+    expect take_step(edit steady, :leap, Offer { item }, edit source)
+    expect sampler.view() == steady.view()
   }
 }
 
@@ -147,19 +106,16 @@ fn falling_source() -> Scripted {
 }
 
 test "a uniform sampler is restored after the luck that gives the lowest tickets" {
-  var source = falling_source(), sampler = Uniform<Int>.new(1)
-  while step_uniform(edit sampler, :leap, 0, edit source) {
-    sampler = Uniform<Int>.restore(sampler.save())
-  }
-
-  expect Uniform<Int>.restore(sampler.save()).seen == Int.max_value()
+  var source = falling_source(), sampler = AnySampler.new(:uniform, 1)
+  while take_step(edit sampler, :leap, Offer {}, edit source) { sampler = sampler.restored() }
+  expect sampler.restored().view().counts == [Int.max_value()]
 }
 
 test "a weighted sampler is restored after the luck that gives the lowest tickets" {
-  var source = falling_source(), sampler = Weighted<Int>.new(1)
+  var source = falling_source(), sampler = AnySampler.new(:weighted, 1)
   weight = each(Extreme.all).weight
   for item in 0..20 {
-    _ = step_weighted(edit sampler, :leap, item, weight, edit source)
-    expect Weighted<Int>.restore(sampler.save()).items() == sampler.items()
+    _ = take_step(edit sampler, :leap, Offer { item, weight }, edit source)
+    expect sampler.restored().view() == sampler.view()
   }
 }
