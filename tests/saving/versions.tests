@@ -90,8 +90,7 @@ test "only a sampler that's full and has dropped nothing is saved as version 2" 
   (capacity, count, version) = each((2, 1, 1), (2, 2, 2), (2, 3, 1), (0, 0, 2), (0, 1, 1))
   var rng = random.new(1)
   saved = weighted_of(capacity, 0, List.filled(count, 1.0), edit rng).save()
-  version_at = 12
-  expect saved[version_at] == version and Weighted<Int>.restore(saved).save() == saved
+  expect forgery.version_of(saved) == version and Weighted<Int>.restore(saved).save() == saved
 }
 
 expect Uniform<Int>.restore(forgery.seal('U', "anything", version: 2)) fails :unknown_version(2)

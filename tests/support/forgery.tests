@@ -18,12 +18,22 @@ WeightedFields is Savable
 pub data TwoGroups { capacity: Int, groups: (List<u8>, UniformFields, List<u8>, UniformFields) }
 TwoGroups is Savable
 
+// An envelope has "RSVR", a length of 8 bytes, a version and a kind, and ends with a checksum.
+const version_at = 12
+const body_at = 14
+const checksum_size = 4
+
 // Puts a good envelope around any body.
 pub fn seal(kind: u8, body: [u8], version: u8 = 1) -> List<u8> {
-  var saved = concat(["RSVR", u64(18 + body.size).le_bytes(), [version, kind], body])
+  length = u64(body_at + body.size + checksum_size)
+  var saved = concat(["RSVR", length.le_bytes(), [version, kind], body])
   saved.put_le32(crc.crc32(0, saved))
   saved
 }
+
+pub fn version_of(saved: [u8]) -> u8 { saved[version_at] }
+
+pub fn body_of(saved: [u8]) -> List<u8> { copy saved[body_at..saved.size - checksum_size] }
 
 // Each item is its ticket's position.
 fn lottery(capacity: Int, tickets: [F64]) -> Lottery {
