@@ -12,54 +12,45 @@ fn bodies(depth: Int) -> List<json.Tree> {
 
 data Request { id: Int, body: json.Tree }
 
-test "a uniform sample is restored or refused, however deep its tree is" {
+test "a sample is restored or refused, however deep its last tree is" {
   depth = each(100, 101, 10_000)
-  var rng = random.new(1), sampler = Uniform<json.Tree>.new(1000)
-  sampler.offer_all(bodies(depth), edit rng)
-  items = sampler.items()
-  if depth <= 100 {
-    expect Uniform<json.Tree>.restore(sampler.save()).items() == items
-  } else {
-    expect sampler.save() fails :unreadable_item
+
+  // The tree is an item, a field of one, and a field of one in the second group.
+  var rng = random.new(1)
+  var by_count = Uniform<json.Tree>.new(1000), by_weight = Weighted<Request>.new(1000)
+  var by_group = Stratified<Int, Request>.new(1000)
+  by_count.offer_all(bodies(depth), edit rng)
+  for id, body in bodies(depth) {
+    by_weight.offer(Request { id, body }, 1.0, edit rng)
+    by_group.offer(id / 500, Request { id, body }, edit rng)
   }
 
-  expect sampler.items() == items and sampler.size() == 1000 and sampler.seen == 1000
-}
-
-test "a weighted sample is restored or refused, however deep a field's tree is" {
-  depth = each(100, 101, 10_000)
-  var rng = random.new(1), sampler = Weighted<Request>.new(1000)
-  for id, body in bodies(depth) { sampler.offer(Request { id, body }, 1.0, edit rng) }
-  items = sampler.items()
+  samples = (by_count.items(), by_weight.items(), by_group.items())
   if depth <= 100 {
-    expect Weighted<Request>.restore(sampler.save()).items() == items
+    expect Uniform<json.Tree>.restore(by_count.save()).items() == samples.0
+    expect Weighted<Request>.restore(by_weight.save()).items() == samples.1
+    expect Stratified<Int, Request>.restore(by_group.save()).items() == samples.2
   } else {
-    expect sampler.save() fails :unreadable_item
+    expect by_count.save() fails :unreadable_item
+    expect by_weight.save() fails :unreadable_item
+    expect by_group.save() fails :unreadable_item
   }
 
-  expect sampler.items() == items and sampler.size() == 1000
+  expect (by_count.items(), by_weight.items(), by_group.items()) == samples
+  expect by_count.size() == 1000 and by_count.seen == 1000 and by_weight.size() == 1000
+  expect by_group.groups.map((_, group) => (group.size(), group.seen)) == [(500, 500), (500, 500)]
 }
 
-test "a stratified sample is restored or refused, however deep its second group's tree is" {
-  depth = each(100, 101, 10_000)
-  var rng = random.new(1), sampler = Stratified<Int, Request>.new(1000)
-  for id, body in bodies(depth) { sampler.offer(id / 500, Request { id, body }, edit rng) }
-  items = sampler.items()
-  if depth <= 100 {
-    expect Stratified<Int, Request>.restore(sampler.save()).items() == items
-  } else {
-    expect sampler.save() fails :unreadable_item
-  }
-
-  expect sampler.items() == items
-  expect sampler.groups.map((_, group) => (group.size(), group.seen)) == [(500, 500), (500, 500)]
-}
+// `good` and `twin` come back equal, and `bad` doesn't come back.
+const bad = Bounds { a: 1, b: 2 }
+const good = Bounds { a: -1, b: 2 }
+const twin = Bounds { a: -1, b: 3 }
 
 test "an item that needs its skipped field is refused, until it leaves the sample" {
   var rng = random.new(1), sampler = Uniform<Bounds>.new(2)
-  sampler.offer(Bounds { a: 1, b: 2 }, edit rng)
+  sampler.offer(bad, edit rng)
   expect sampler.save() fails :unreadable_item
-  expect sampler.items() == [Bounds { a: 1, b: 2 }]
+  expect sampler.items() == [bad]
 
   sampler.set_capacity(0, edit rng)
   restored = Uniform<Bounds>.restore(sampler.save())
@@ -68,21 +59,16 @@ test "an item that needs its skipped field is refused, until it leaves the sampl
 
 test "a skipped field that the item can do without is just lost" {
   var rng = random.new(1), sampler = Uniform<Bounds>.new(2)
-  sampler.offer(Bounds { a: -1, b: 2 }, edit rng)
+  sampler.offer(good, edit rng)
   expect Uniform<Bounds>.restore(sampler.save()).items() == [Bounds { a: -1, b: 0 }]
 }
 
 test "a key that needs its skipped field is refused" {
   var rng = random.new(1), sampler = Stratified<Bounds, Int>.new(2)
-  sampler.offer(Bounds { a: 1, b: 2 }, 7, edit rng)
+  sampler.offer(bad, 7, edit rng)
   expect sampler.save() fails :unreadable_key
-  expect sampler.items()[Bounds { a: 1, b: 2 }] == [7]
+  expect sampler.items()[bad] == [7]
 }
-
-// `good` and `twin` come back equal, and `bad` doesn't come back.
-const bad = Bounds { a: 1, b: 2 }
-const good = Bounds { a: -1, b: 2 }
-const twin = Bounds { a: -1, b: 3 }
 
 // Offers each item under its key, and saves the sampler.
 fn save_groups(offers: [(Bounds, Bounds)]) -> List<u8> {
