@@ -11,7 +11,7 @@ part uniform, weighted, stratified, saving
 import bytes
 import random
 import ./core/encoding { Encoded, decode, encode }
-import ./core/envelope
+import ./core/envelope { first_version, nothing_dropped_version }
 import ./core/gap { Gap, Weight }
 import ./core/limits
 import ./core/lottery { Lottery, Ticket, keeps }

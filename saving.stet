@@ -1,5 +1,11 @@
-// To save a sampler, each item and key is encoded, and the sampler of those is written field by
-// field in Stet's binary format, inside an envelope. So renaming a field changes the format.
+// To save a sampler, each item and key is encoded, and the result is written in Stet's binary
+// format, inside an envelope. A uniform or stratified sampler is written field by field, and a
+// weighted one as a SavedWeighted.
+//
+// The saves hold the names of those types' fields and cases, so renaming one changes the format.
+// Users also record the types in their own saved/, by name and with their claims. So renaming a
+// type stops their builds, and even rewording a claim stops their releases, until they run
+// `stet accept`. If `stet accept` has anything to record here, it will have for them too.
 part of reservoir
 
 pub type BadSave = envelope.BadSave
@@ -47,7 +53,7 @@ pub fn Uniform.save<T: Owned + Copy + Savable>(self) -> List<u8> fails CannotSav
 pub fn Uniform.restore<T: Owned + Copy + Savable>(saved: [u8]) -> Uniform<T> fails BadSave {
   claim envelope.is_intact(saved) or fails :damaged
 
-  body = envelope.unwrap(:uniform, saved)
+  body = envelope.unwrap(:uniform, saved).body
   sampler = bytes.try_decode<Uniform<Encoded>>(body) else fail :damaged
   if not sampler.is_possible() { fail :damaged }
   sampler.convert(item => decode<T>(item))
@@ -66,11 +72,25 @@ fn Uniform.convert<T: Owned, U: Owned + Copy, E>(self, convert: fn(T) -> U fails
   Uniform<U> { lottery: @lottery.convert(convert), seen: @seen, next_pick: @next_pick }
 }
 
-// The body of a weighted sampler's save. In version 1, a sampler that's full is taken to have
-// dropped items. Version 2 has the same body, and says that it hasn't.
+// The body of a weighted sampler's save: all of it but `has_dropped`, which the save's version
+// gives. It has to repeat Weighted's fields and claims, since sharing either would change a type
+// that users have recorded (see the top of this file).
 type SavedWeighted { lottery: Lottery<Encoded>, gap: Gap }
   claim if @lottery.size() < @lottery.capacity { @gap is :closed }
   claim if @lottery.capacity == 0 { @gap is :endless }
+
+// Returns the version that says whether a sampler has dropped an item. Earlier releases only read
+// the first, so that's used whenever it says enough.
+fn version_for(is_full: Bool, has_dropped: Bool) -> u8 {
+  claim if is_full or not has_dropped { has_dropped_in(result, is_full) == has_dropped }
+
+  if is_full and not has_dropped { nothing_dropped_version } else { first_version }
+}
+
+// Whether a sampler that was saved as this version has dropped an item. One with room never has.
+fn has_dropped_in(version: u8, is_full: Bool) -> Bool {
+  is_full and version != nothing_dropped_version
+}
 
 // Returns bytes that `restore` turns back into this sampler, or fails if it couldn't. They don't
 // include your generator.
@@ -78,23 +98,20 @@ pub fn Weighted.save<T: Owned + Copy + Savable>(self) -> List<u8> fails CannotSa
   claim if succeeds { envelope.is_intact(result) }
 
   sampler = SavedWeighted { lottery: @lottery.convert(item => encode_item(item)), gap: @gap }
-
-  // Earlier releases only read version 1, so that's used whenever it says enough.
-  version: u8 = if @lottery.is_full() and not @has_dropped { 2 } else { 1 }
-  envelope.wrap(:weighted, bytes.encode(sampler), version)
+  envelope.wrap(:weighted, bytes.encode(sampler), version_for(@lottery.is_full(), @has_dropped))
 }
 
 // Returns the sampler that was saved. Don't give it random numbers that it has had before.
 pub fn Weighted.restore<T: Owned + Copy + Savable>(saved: [u8]) -> Weighted<T> fails BadSave {
   claim envelope.is_intact(saved) or fails :damaged
 
-  body = envelope.unwrap(:weighted, saved)
-  sampler = bytes.try_decode<SavedWeighted>(body) else fail :damaged
+  contents = envelope.unwrap(:weighted, saved)
+  sampler = bytes.try_decode<SavedWeighted>(contents.body) else fail :damaged
   if not sampler.is_possible() { fail :damaged }
   Weighted {
     lottery: sampler.lottery.convert(item => decode<T>(item)),
     gap: sampler.gap,
-    has_dropped: sampler.lottery.is_full() and envelope.version_of(saved) == 1,
+    has_dropped: has_dropped_in(contents.version, sampler.lottery.is_full()),
   }
 }
 
@@ -134,7 +151,7 @@ pub fn Stratified.restore<K: Key + Owned + Copy + Savable, T: Owned + Copy + Sav
 ) -> Stratified<K, T> fails BadSave {
   claim envelope.is_intact(saved) or fails :damaged
 
-  body = envelope.unwrap(:stratified, saved)
+  body = envelope.unwrap(:stratified, saved).body
   sampler = bytes.try_decode<Stratified<Encoded, Encoded>>(body) else fail :damaged
   if not sampler.is_possible() { fail :damaged }
 

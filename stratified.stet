@@ -2,6 +2,7 @@ part of reservoir
 
 // A separate uniform sample for each group of a stream, where a key of type K names the group.
 pub type Stratified<K: Key + Owned + Copy, T: Owned> {
+  // Saves hold these fields' names, so read the top of saving.stet before you change them.
   capacity: Size,
 
   // The sampler of each group that has had an item, in the order that the groups first appeared.

@@ -2,6 +2,7 @@ part of reservoir
 
 // A sample in which every set of items of its size is equally likely.
 pub type Uniform<T: Owned> {
+  // Saves hold these fields' names, so read the top of saving.stet before you change them.
   lottery: Lottery<T>,
 
   // How many items the stream has had so far.

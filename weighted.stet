@@ -3,6 +3,7 @@ part of reservoir
 // A sample with the odds of drawing items one by one, without replacement, each in proportion to
 // its weight.
 pub type Weighted<T: Owned> {
+  // These two are saved as a SavedWeighted, and `has_dropped` as the save's version.
   lottery: Lottery<T>,
   gap: Gap,
 

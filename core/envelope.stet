@@ -14,11 +14,18 @@ const kind_at = 13
 const body_at = 14
 const checksum_size = 4
 
-// Which sampler a save holds. Its versions run from 1 to the latest.
+// Every kind has this version. It doesn't say whether a weighted sampler has dropped an item, so
+// one that's full is taken to have.
+pub const first_version: u8 = 1
+
+// This has the same body, of a weighted sampler that's full and has dropped nothing.
+pub const nothing_dropped_version: u8 = 2
+
+// Which sampler a save holds. Its versions run from the first to the latest.
 pub table Kind | code: u8 | latest_version: u8 {
-  uniform      | 'U'      | 1
-  weighted     | 'W'      | 2
-  stratified   | 'S'      | 1
+  uniform      | 'U'      | first_version
+  weighted     | 'W'      | nothing_dropped_version
+  stratified   | 'S'      | first_version
 }
 
 // Why some bytes weren't restored.
@@ -39,10 +46,10 @@ BadSave is Shown {
   }
 }
 
-pub fn wrap(kind: Kind, body: [u8], version: u8 = 1) -> List<u8> {
-  proved require 1 <= version <= kind.latest_version
+pub fn wrap(kind: Kind, body: [u8], version: u8 = first_version) -> List<u8> {
+  proved require first_version <= version <= kind.latest_version
 
-  claim holds(result, kind, body) and version_of(result) == version
+  claim holds(result, kind, body, version)
 
   var saved = copy magic.bytes
   saved.put_le64(u64(body_at + body.size + checksum_size))
@@ -53,31 +60,38 @@ pub fn wrap(kind: Kind, body: [u8], version: u8 = 1) -> List<u8> {
   saved
 }
 
-// Returns the body of an intact save of this kind.
-pub fn unwrap(kind: Kind, saved: [u8]) -> [u8] fails BadSave {
+// What `wrap` was given, apart from the kind.
+pub data Contents { body: [u8], version: u8 }
+
+// Returns what's in an intact save of this kind.
+pub fn unwrap(kind: Kind, saved: [u8]) -> Contents fails BadSave {
   claim if not is_intact(saved) { fails :damaged }
-  claim if succeeds { holds(saved, kind, result) }
+  claim if succeeds { holds(saved, kind, result.body, result.version) }
   claim every body: List<u8> {
-    if holds(saved, kind, body) { succeeds and result == body }
+    every version: u8 {
+      if holds(saved, kind, body, version) {
+        succeeds and result.body == body and result.version == version
+      }
+    }
   }
 
   claim never panics
 
   if not is_intact(saved) { fail :damaged }
-  version = version_of(saved)
-  named = Kind.all.first_where(each => each.code == saved[kind_at])
-  latest_version = named?.latest_version else 1
-  if version < 1 or version > latest_version { fail :unknown_version(version) }
-  found = named else fail :damaged
-  if found != kind { fail :other_kind(found) }
-  saved[body_at..saved.size - checksum_size]
-}
+  version = saved[version_at]
+  saved_kind = Kind.all.first_where(each => each.code == saved[kind_at]) else {
+    // Another version may have kinds that this release doesn't know, so only in the first is an
+    // unknown kind a sign of damage.
+    if version != first_version { fail :unknown_version(version) }
+    fail :damaged
+  }
 
-// Returns the version of an intact save.
-pub fn version_of(saved: [u8]) -> u8 {
-  require saved.size > version_at
+  if version < first_version or version > saved_kind.latest_version {
+    fail :unknown_version(version)
+  }
 
-  saved[version_at]
+  if saved_kind != kind { fail :other_kind(saved_kind) }
+  Contents { body: saved[body_at..saved.size - checksum_size], version }
 }
 
 // A checksum alone would now and then match bytes that were cut short or added to.
@@ -89,10 +103,11 @@ pub fn is_intact(saved: [u8]) -> Bool {
     and saved.le32(checksum_at) == crc.crc32(0, saved[..checksum_at])
 }
 
-// Whether this is an intact save of a known version, with this kind and body.
-spec fn holds(saved: [u8], kind: Kind, body: [u8]) -> Bool {
+// Whether this is an intact save with this kind, body and version, which is a known one.
+spec fn holds(saved: [u8], kind: Kind, body: [u8], version: u8) -> Bool {
   is_intact(saved)
-    and 1 <= saved[version_at] <= kind.latest_version
+    and saved[version_at] == version
+    and 1 <= version <= kind.latest_version
     and saved[kind_at] == kind.code
     and saved[body_at..saved.size - checksum_size] == body
 }

@@ -3,7 +3,7 @@ test "a body comes back out for its own kind, and for no other" (body: List<u8>)
   wanted = each(Kind.all)
   saved = wrap(kind, body)
   if wanted == kind {
-    expect unwrap(wanted, saved) == body
+    expect unwrap(wanted, saved) == Contents { body, version: 1 }
   } else {
     expect refusal(wanted, saved) == :other_kind(kind)
   }
@@ -18,6 +18,10 @@ fn refusal(kind: Kind, saved: [u8]) -> BadSave? {
 fn forged(at: Int, byte: u8, kind: Kind = :uniform) -> List<u8> {
   var saved = wrap(kind, "body")
   saved[at] = byte
+  with_good_checksum(saved)
+}
+
+fn with_good_checksum(take saved: List<u8>) -> List<u8> {
   saved.truncate(saved.size - checksum_size)
   saved.put_le32(crc.crc32(0, saved))
   saved
@@ -30,11 +34,19 @@ test "an intact save of an unknown version is refused for that, whatever its kin
 
 test "a weighted sampler's save has a version 2, and no later one" {
   saved = wrap(:weighted, "body", version: 2)
-  expect unwrap(:weighted, saved) == "body".bytes and version_of(saved) == 2
+  expect unwrap(:weighted, saved) == Contents { body: "body", version: 2 }
   expect refusal(each(Kind.uniform, Kind.stratified), saved) == :other_kind(:weighted)
 
   version: u8 = each(0, 3, 255)
   expect refusal(:weighted, forged(version_at, version, :weighted)) == :unknown_version(version)
+}
+
+test "a kind that isn't known is only damage in version 1, since a later one may add kinds" {
+  version: u8 = each(0, 1, 2, 3)
+  var saved = forged(version_at, version)
+  saved[kind_at] = 'X'
+  expected: BadSave = if version == 1 { :damaged } else { :unknown_version(version) }
+  expect refusal(each(Kind.all), with_good_checksum(saved)) == expected
 }
 
 test "a good checksum doesn't make up for a bad start, length or kind" {

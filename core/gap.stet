@@ -3,11 +3,13 @@ import bytes { Bytes }
 
 pub type Weight = F64 where 0.0 <= it <= F64.max_value()
 
-// A sampler's gap is closed while it has room, and endless if its capacity is 0.
+// A sampler's gap is closed while it has room, and endless if its capacity is 0. Saves hold these
+// cases' names, so read the top of saving.stet before you change them.
 pub type Gap = closed | endless | drawn(Scaled)
 
 // A weight of `length * unit`. With extreme weights, a plain F64 would overflow or lose its digits.
-// The unit is a power of two, so scaling is exact, and it's 1 for ordinary weights.
+// The unit is a power of two, so scaling is exact, and it's 1 for ordinary weights. Saves hold
+// these fields' names too.
 pub type Scaled { length: Weight, unit: Weight } where unit > 0.0
 pub Scaled is Bytes
 

@@ -4,9 +4,11 @@ import bytes { Anywhere, Bytes }
 
 pub type Ticket = F64 where it.is_finite()
 
+// Saves hold these fields' names, so read the top of saving.stet before you change them.
 type Entry<T: Owned> { ticket: Ticket, item: T }
 
-// The heap's root has the highest ticket, so it's the next entry to be dropped.
+// The heap's root has the highest ticket, so it's the next entry to be dropped. Saves hold these
+// fields' names too.
 pub type Lottery<T: Owned> { pub readonly capacity: Size, entries: Heap<Entry<T>> }
   claim @entries.size <= @capacity
   claim is_heap(@entries.items(), is_higher)
