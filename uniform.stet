@@ -33,11 +33,7 @@ pub fn Uniform.new(capacity: Size) -> Uniform<T> {
   claim result.capacity() == capacity and result.seen == 0
   claim every x: T { result.copies_of(x) == 0 }
 
-  Uniform {
-    lottery: Lottery.new(capacity),
-    seen: 0,
-    next_pick: if capacity == 0 { past_the_end } else { 0 },
-  }
+  Uniform { lottery: Lottery.new(capacity), seen: 0, next_pick: undrawn_pick(capacity, seen: 0) }
 }
 
 pub fn Uniform.capacity(self) -> Size { @lottery.capacity }
@@ -154,8 +150,6 @@ pub fn Uniform.merge(edit self, take other: Uniform<T>, edit source: any Source)
   check_counts(@seen, other.seen)
   @seen += other.seen
   @lottery.absorb(take other.lottery)
-
-  // The old gap was drawn for a higher cutoff. Gaps have no memory, so a new one is just as fair.
   @next_pick = draw_next_pick(@lottery, @seen, edit source)
 }
 
@@ -182,8 +176,6 @@ pub fn Uniform.set_capacity(edit self, capacity: Size, edit source: any Source) 
   if capacity == @capacity() { return }
   check_growth(@capacity(), capacity, @has_dropped())
   @lottery.set_capacity(capacity)
-
-  // The old gap was drawn for another cutoff. Gaps have no memory, so a new one is just as fair.
   @next_pick = draw_next_pick(@lottery, @seen, edit source)
 }
 
@@ -200,14 +192,19 @@ pub fn Uniform.items(take self) -> List<T> {
   (take @lottery).into_items()
 }
 
+// Each change to the lottery ends with this, for the reason that `tickets.draw_log_gap` gives.
 fn draw_next_pick<T: Owned>(lottery: Lottery<T>, seen: Int, edit source: any Source) -> Int {
   proved require seen >= 0
 
-  if lottery.capacity == 0 { return past_the_end }
-  if lottery.size() < lottery.capacity { return seen }
+  if not lottery.is_contested() { return undrawn_pick(lottery.capacity, seen) }
 
   count = tickets.draw_count(lottery.cutoff(), source.next_bits()) else return past_the_end
   seen.checked_add(count) else past_the_end
+}
+
+// While there's room every item is picked, and with a capacity of 0 none is.
+fn undrawn_pick(capacity: Size, seen: Int) -> Int {
+  if capacity == 0 { past_the_end } else { seen }
 }
 
 // Whether `count` items have gone by since `before`, and nothing else has changed.

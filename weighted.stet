@@ -7,7 +7,8 @@ pub type Weighted<T: Owned> {
   lottery: Lottery<T>,
   gap: Gap,
 
-  // Whether the stream has had an item that weighs more than 0 and isn't in the sample.
+  // Whether the stream has had an item that weighs more than 0 and isn't in the sample. It's set by
+  // `pass_over` and `note_overflow`, and a merge inherits it.
   has_dropped: Bool,
 }
   claim if @lottery.size() < @lottery.capacity { @gap is :closed and not @has_dropped }
@@ -38,11 +39,7 @@ pub fn Weighted.new(capacity: Size) -> Weighted<T> {
   claim result.capacity() == capacity and result.size() == 0 and not result.has_dropped
   claim every x: T { result.copies_of(x) == 0 }
 
-  Weighted {
-    lottery: Lottery.new(capacity),
-    gap: if capacity == 0 { :endless } else { :closed },
-    has_dropped: false,
-  }
+  Weighted { lottery: Lottery.new(capacity), gap: undrawn_gap(capacity), has_dropped: false }
 }
 
 pub fn Weighted.capacity(self) -> Size { @lottery.capacity }
@@ -95,13 +92,11 @@ pub fn Weighted.offer(
 
   checked = Weight.of(weight) else fail BadWeight { weight }
   if checked <= @gap.weight() {
-    // Most items end here. Setting the flag every time, or after the gap, is measurably slower.
-    if not @has_dropped { @has_dropped = checked > 0.0 }
-    @gap.shorten(checked)
+    @pass_over(checked)
     return false
   }
 
-  if @lottery.is_full() { @has_dropped = true }
+  note_overflow(edit @has_dropped, @size() + 1, @capacity())
   @lottery.admit(tickets.draw_under(@lottery.cutoff(), weight, source.next_bits()), item)
   @gap = draw_gap(@lottery, edit source)
   true
@@ -131,8 +126,7 @@ pub fn Weighted.skip(edit self, weight: F64) fails BadWeight | BadSkip {
 
   checked = Weight.of(weight) else fail BadWeight { weight }
   if checked > @gap.weight() { fail BadSkip.past_next_pick }
-  if not @has_dropped { @has_dropped = checked > 0.0 }
-  @gap.shorten(checked)
+  @pass_over(checked)
 }
 
 // Takes in a sampler of a separate stream, as if this one had been offered both streams. It can
@@ -161,10 +155,9 @@ pub fn Weighted.merge(edit self, take other: Weighted<T>, edit source: any Sourc
   }
 
   check_capacities(@capacity(), other.capacity())
-  if other.has_dropped or @size() + other.size() > @capacity() { @has_dropped = true }
+  note_overflow(edit @has_dropped, @size() + other.size(), @capacity())
+  @has_dropped = @has_dropped or other.has_dropped
   @lottery.absorb(take other.lottery)
-
-  // The old gap was drawn for a higher cutoff. Gaps have no memory, so a new one is just as fair.
   @gap = draw_gap(@lottery, edit source)
 }
 
@@ -191,10 +184,8 @@ pub fn Weighted.set_capacity(edit self, capacity: Size, edit source: any Source)
 
   if capacity == @capacity() { return }
   check_growth(@capacity(), capacity, @has_dropped)
-  if @size() > capacity { @has_dropped = true }
+  note_overflow(edit @has_dropped, @size(), capacity)
   @lottery.set_capacity(capacity)
-
-  // The old gap was drawn for another cutoff. Gaps have no memory, so a new one is just as fair.
   @gap = draw_gap(@lottery, edit source)
 }
 
@@ -209,10 +200,30 @@ pub fn Weighted.items(take self) -> List<T> {
   (take @lottery).into_items()
 }
 
+// Lets a weight that fits in the gap go by, which drops an item unless it's 0.
+fn Weighted.pass_over(edit self, weight: Weight) {
+  proved require weight <= @gap.weight()
+
+  // Most offers end here. Setting the flag every time, or after the gap, is measurably slower.
+  if not @has_dropped { @has_dropped = weight > 0.0 }
+  @gap.shorten(weight)
+}
+
+// Each change to the lottery begins with this, since it will drop the items that don't fit. Working
+// that out afterward makes `offer` slower, even for an item that isn't picked.
+fn note_overflow(edit has_dropped: Bool, item_count: Int, capacity: Size) {
+  if item_count > capacity { has_dropped = true }
+}
+
+// Each change to the lottery ends with this, for the reason that `tickets.draw_log_gap` gives.
 fn draw_gap<T: Owned>(lottery: Lottery<T>, edit source: any Source) -> Gap {
-  if lottery.capacity == 0 { return :endless }
-  if lottery.size() < lottery.capacity { return :closed }
+  if not lottery.is_contested() { return undrawn_gap(lottery.capacity) }
   Gap.from_log2(tickets.draw_log_gap(lottery.cutoff(), source.next_bits()))
+}
+
+// While there's room every item is picked, and with a capacity of 0 none is.
+fn undrawn_gap(capacity: Size) -> Gap {
+  if capacity == 0 { :endless } else { :closed }
 }
 
 // How many of the sample's items are the same as x.

@@ -43,6 +43,9 @@ pub fn Lottery.size(self) -> Size { @entries.size }
 
 pub fn Lottery.is_full(self) -> Bool { @entries.size == @capacity }
 
+// Whether it takes luck to get in, since an item would have to take another's place.
+pub fn Lottery.is_contested(self) -> Bool { @capacity > 0 and @is_full() }
+
 // Returns the number that a ticket has to be under to get in. That's infinity while there's room,
 // and minus infinity if the capacity is 0.
 pub fn Lottery.cutoff(self) -> F64 {

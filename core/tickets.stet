@@ -12,6 +12,9 @@ const spare_bits = 12
 
 // Returns the base-2 logarithm of the weight that goes by before some item's ticket is under the
 // cutoff. That weight is exponentially distributed, so the items in it need no tickets at all.
+//
+// A gap only suits the cutoff that it was drawn for, so a sampler draws another after a pick, a
+// merge or a change of capacity. Gaps have no memory, so giving up the rest of the old one is fair.
 pub fn draw_log_gap(cutoff: F64, bits: u64) -> F64 { (-fraction(bits).ln()).log2() - cutoff }
 
 // Returns how many items go by in such a gap if each weighs 1, or none if an Int can't hold that.
