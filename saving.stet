@@ -63,7 +63,7 @@ pub fn Uniform.restore<T: Owned + Copy + Savable>(saved: [u8]) -> Uniform<T> fai
 // rest.
 fn Uniform.is_possible(self) -> Bool {
   log_gap = F64(@items_to_skip()).log2()
-  limits.uniform.allow(@lottery, log_gap, is_endless: @next_pick == past_the_end)
+  limits.uniform.allow(@lottery, log_gap, can_pick: @next_pick != past_the_end)
 }
 
 // Returns the same sampler, with each item converted.
@@ -118,12 +118,12 @@ pub fn Weighted.restore<T: Owned + Copy + Savable>(saved: [u8]) -> Weighted<T> f
 fn SavedWeighted.is_possible(self) -> Bool {
   match @gap {
     :closed => {
-      not @lottery.is_full() and limits.weighted.allow(@lottery, -F64.infinity(), is_endless: false)
+      not @lottery.is_full() and limits.weighted.allow(@lottery, -F64.infinity(), can_pick: true)
     }
     :endless => @lottery.capacity == 0
     :drawn(gap) => {
-      is_endless = gap.log2() >= limits.weighted.endless
-      gap.has_known_unit() and limits.weighted.allow(@lottery, gap.log2(), is_endless)
+      can_pick = gap.log2() < limits.weighted.out_of_reach
+      gap.has_known_unit() and limits.weighted.allow(@lottery, gap.log2(), can_pick)
     }
   }
 }

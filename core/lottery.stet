@@ -189,7 +189,10 @@ pub fn Lottery.convert<T: Owned, U: Owned + Copy, E>(
 ) -> Lottery<U> fails E {
   entries =
     @entries.unordered().map(entry => Entry<U> { ticket: entry.ticket, item: convert(entry.item) })
-  heap = Heap<Entry<U>>.from_stand_in(entries) else panic("a heap can be made from any list")
+
+  // `Heap.of` doesn't promise to keep a list's order, but `from_stand_in` takes it as it is. Its
+  // result is only optional because other types' may refuse a value.
+  heap = Heap<Entry<U>>.from_stand_in(entries) else panic("Heap refused a list of its own entries")
   Lottery<U> { capacity: @capacity, entries: heap }
 }
 
