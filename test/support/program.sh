@@ -14,7 +14,7 @@ cp "$package/package.stet" .
 stet add "$package" local/reservoir > log 2>&1 || stop "couldn't add the package"
 
 # Each block of Stet on the user's pages becomes a file in examples/, numbered in the pages' order.
-cat "$package/README.md" > pages
+cat "$package/README.md" "$package/SAVING.md" > pages
 awk '
   /^```/ { file = /^```stet/ ? sprintf("examples/%02d", ++count) : ""; next }
   file { print > file }
