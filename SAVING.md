@@ -192,3 +192,6 @@ fn main() {
 Then, if you've recorded your saved types, run the `stet accept` command above. The program prints `[Price { cents: 300 }]` on every run, since a save has each record's version. Keep PriceV1 for as long as you have old saves. `stet doc HOW.migrate` has more.
 
 An upgrade has to convert every old value. If `dollars` was an Int, multiplying it could overflow, so the build stops with "may fail on a value that was saved". Say what you really saved, as in `data PriceV1 is Bytes { dollars: Int } where 0 <= dollars <= 1_000_000_000`, and add `src/main.Price:same` to that command. A save with a price outside that range is then refused.
+
+## Updating this package
+A program that recorded a weighted sampler's saved types before `set_capacity` existed needs one `stet accept` when it updates. Its build stops with "`Weighted<list<u8>>` was saved as bytes, and this program no longer reads it that way". The type was only renamed, so run the command that the error offers for that, which has `Weighted=` and ends in `SavedWeighted`. Your old saves are then read as before. Don't use the one that ends in `:lost`.

@@ -8,6 +8,7 @@ for example in $(grep -l '^fn main' examples/*); do
   { ./example && ./example; } >> printed 2> log || stop "$example failed"
 done
 
+grep 'Picked 10 rows and 10 files: ' printed
 grep 'Of 1000 so far: ' printed
 grep 'Of 2000 so far: ' printed
 grep 'Of 5310 in all: ' printed
