@@ -21,6 +21,8 @@ const longest_draw = 6.0
 // Whether a sampler can have this lottery, and 2 to the power `log_gap` left to skip. `can_pick` is
 // false if no stream could reach its next pick.
 pub fn Limits.allow<T: Owned>(self, lottery: Lottery<T>, log_gap: F64, can_pick: Bool) -> Bool {
+  cutoff = lottery.cutoff()
+
   // Under this cutoff even the shortest gap is out of reach, so there are no more picks.
   last_cutoff = shortest_draw - @out_of_reach
 
@@ -28,10 +30,10 @@ pub fn Limits.allow<T: Owned>(self, lottery: Lottery<T>, log_gap: F64, can_pick:
   // for the lightest item.
   tickets_could_be_drawn =
     lottery.has_tickets_between(last_cutoff + shortest_draw, longest_draw - @lightest)
-  gap_could_be_drawn = log_gap <= longest_draw - lottery.cutoff()
+  gap_could_be_drawn = log_gap <= longest_draw - cutoff
 
   // A pick under a lower cutoff could draw a ticket that's below the lowest.
-  next_pick_is_safe = not can_pick or lottery.cutoff() >= last_cutoff
+  next_pick_is_safe = not can_pick or cutoff >= last_cutoff
 
   tickets_could_be_drawn and gap_could_be_drawn and next_pick_is_safe
 }
